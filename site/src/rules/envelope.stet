@@ -1,0 +1,102 @@
+// An envelope, and what one dip does to it.
+import ./floating { Bath, float, have_floated, is_under, went_straight_up }
+import ./grid { Dip, Edge, Rect }
+import ./stamp { Stamp, are_tidy }
+
+// `ink` is how many wettings the address can take and still be read.
+pub type Envelope {
+  pub readonly sheet: Rect,
+  pub readonly stamps: List<Stamp>,
+  pub readonly address: Rect,
+  pub readonly ink: Int,
+  pub readonly wettings: Int,
+}
+  claim are_tidy(@stamps, @sheet)
+  claim every stamp in @stamps { stamp.soakings_left >= 1 }
+
+// Returns none unless every stamp is stuck on the sheet, clear of the others.
+pub fn Envelope.of(sheet: Rect, stamps: [Stamp], address: Rect, ink: Int) -> Envelope? {
+  if not are_tidy(stamps, sheet) or stamps.any(stamp => stamp.is_loose()) { return none }
+  Envelope { sheet, stamps, address, ink, wettings: 0 }
+}
+
+pub fn Envelope.places(self) -> List<Rect> { @stamps.map(stamp => stamp.place) }
+
+pub fn Envelope.has_run(self) -> Bool { @wettings > @ink }
+
+// Stamps may rest on the address for a while, but then it can't be read until they move on.
+pub fn Envelope.is_readable(self) -> Bool {
+  not @has_run() and not @stamps.any(stamp => stamp.place.overlaps(@address))
+}
+
+// Once the ink has run, there's nothing left to play for.
+pub fn Envelope.allows(self, dip: Dip) -> Bool {
+  1 <= dip.depth <= @sheet.span(dip.edge) and not @has_run()
+}
+
+pub fn Envelope.all_dips(self) -> List<Dip> {
+  var dips = List<Dip>()
+  for edge in Edge.all {
+    for depth in 1..=@sheet.span(edge) { dips.push(Dip { edge, depth }) }
+  }
+
+  dips
+}
+
+// The stamps while they're in the water: first just soaked, and then after each square of rising.
+pub fn Envelope.drift(self, dip: Dip) -> List<List<Stamp>> {
+  require @allows(dip)
+  claim result.size >= 1 and result[0].size == @stamps.size
+  claim every i, stamp in @stamps { result[0][i] == stamp.soaked(@sheet.submerged(dip)) }
+  claim every frame in result {
+    are_tidy(frame, @sheet) and have_floated(result[0], frame, dip.edge)
+  }
+
+  water = @sheet.submerged(dip)
+  float(@stamps.map(stamp => stamp.soaked(water)), Bath { sheet: @sheet, edge: dip.edge, water })
+}
+
+pub fn Envelope.dipped(self, dip: Dip) -> Envelope {
+  require @allows(dip)
+  spec water = @sheet.submerged(dip)
+  claim result.sheet == @sheet and result.address == @address and result.ink == @ink
+  claim result.wettings == @wettings + (if @address.overlaps(water) { 1 } else { 0 })
+
+  // No stamp is lost, and each keeps its picture, its glue and its shape.
+  claim result.stamps.size == @stamps.size
+  claim every i, was in @stamps {
+    now = result.stamps[i]
+    now.design == was.design
+      and now.glue == was.glue
+      and went_straight_up(was.place, now.place, dip.edge)
+  }
+
+  // A stamp stays where it is, counting down its soakings, until it's soaked while it displays 1.
+  claim every i, was in @stamps {
+    now = result.stamps[i]
+    if not was.place.overlaps(water) {
+      now == was
+    } else if was.soakings_left > 1 {
+      now.place == was.place and now.soakings_left == was.soakings_left - 1
+    } else {
+      now.soakings_left == was.glue
+    }
+  }
+
+  // No stamp ends up beyond one that was in its way.
+  claim every i, lower in @stamps {
+    every j, upper in @stamps {
+      if is_under(lower.place, upper.place, dip.edge) {
+        is_under(result.stamps[i].place, result.stamps[j].place, dip.edge)
+      }
+    }
+  }
+
+  frames = @drift(dip)
+  wets_address = @address.overlaps(@sheet.submerged(dip))
+  Envelope {
+    ..self,
+    stamps: frames[frames.size - 1].map(stamp => stamp.dried()),
+    wettings: if wets_address { @wettings + 1 } else { @wettings },
+  }
+}

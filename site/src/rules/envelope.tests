@@ -1,0 +1,51 @@
+import ./sketch { read_dips, read_envelope }
+
+fn after(dips: Str) -> Envelope {
+  picture = """
+    C..M..
+    ...##.
+    WW....
+    """
+  var envelope = read_envelope(picture, "C1 M3 W2", 1) else panic("unreadable")
+  for dip in read_dips(dips) else panic("unreadable") { envelope = envelope.dipped(dip) }
+  envelope
+}
+
+// Each stamp's column, its row and the number that it displays.
+fn stamps_after(dips: Str) -> List<(Int, Int, Int)> {
+  after(dips).stamps.map(stamp => (stamp.place.left, stamp.place.top, stamp.soakings_left))
+}
+
+test "weak glue lets go first, and a stamp that has floated needs all of its soakings again" {
+  expect stamps_after("left 1") == [(1, 0, 1), (3, 0, 3), (0, 2, 1)]
+  expect stamps_after("left 1, left 2") == [(2, 0, 1), (3, 0, 3), (2, 2, 2)]
+}
+
+test "a stamp is caught until the one over it comes loose, and then pushes it" {
+  expect stamps_after("left 4") == [(2, 0, 1), (3, 0, 2), (0, 2, 1)]
+  expect stamps_after("left 4, top 1") == [(2, 1, 1), (3, 0, 1), (0, 2, 1)]
+  expect stamps_after("top 1, bottom 3, left 4") == [(4, 0, 1), (5, 0, 3), (4, 2, 2)]
+}
+
+test "a stamp that comes loose with nowhere to go clings where it is" {
+  expect stamps_after("top 3, top 3")[2] == (0, 2, 2)
+}
+
+test "the address takes as many wettings as it has ink, and runs at the next" {
+  expect after("left 3, top 1, bottom 1, right 1").wettings == 0
+  expect after("right 2").is_readable()
+  ruined = after("right 2, right 2")
+  expect ruined.has_run() and not ruined.is_readable()
+  expect not ruined.all_dips().any(dip => ruined.allows(dip))
+}
+
+test "a stamp on the address hides it without spoiling it" {
+  covered = after("top 1, top 1, top 1")
+  expect not covered.is_readable() and not covered.has_run()
+}
+
+test "a dip goes in by at least one square, and no further than the far edge" {
+  envelope = after("left 1")
+  expect envelope.all_dips().size == 18 and envelope.all_dips().all(dip => envelope.allows(dip))
+  expect not envelope.allows(Dip { edge: :top, depth: each(-1, 0, 4) })
+}

@@ -1,0 +1,25 @@
+import ./envelope { Envelope }
+import ./grid { Dip }
+
+// A series of legal dips, with the envelope as it was before each of them and after the last.
+pub type Trail { pub readonly dips: List<Dip>, pub readonly envelopes: List<Envelope> }
+  claim @envelopes.size == @dips.size + 1
+  claim every envelope in @envelopes { envelope.address == @envelopes[0].address }
+  claim every i, dip in @dips {
+    @envelopes[i].allows(dip) and @envelopes[i + 1] == @envelopes[i].dipped(dip)
+  }
+
+pub fn Trail.new(start: Envelope) -> Trail { Trail { dips: [], envelopes: [start] } }
+
+pub fn Trail.start(self) -> read Envelope { @envelopes[0] }
+
+pub fn Trail.end(self) -> read Envelope { @envelopes[@dips.size] }
+
+pub fn Trail.add(edit self, dip: Dip) {
+  require @end().allows(dip)
+  claim @dips == old @dips + [dip] and @start() == old @start()
+
+  next = @end().dipped(dip)
+  @envelopes.push(next)
+  @dips.push(dip)
+}

@@ -1,16 +1,15 @@
-import ./rules/album
-import ./views/picture { Picture }
-import ./words
+// A puzzle in which an envelope is dipped in water, to float its stamps into a pictured layout.
+import ./views/album_leaf { AlbumLeaf }
+import ./views/stage { Stage }
 
 view Page() {
-  <main>
-    for letter in album.letters key letter.title {
-      <Picture
-        puzzle={letter.puzzle}
-        width={630}
-        role="img"
-        aria-label={words.describe_picture(letter.puzzle.picture())}
-      />
-    }
-  </main>
+  <div class="study dark">
+    <header>
+      <h1>"Soaking Off the Stamps"</h1>
+    </header>
+    <AlbumLeaf/>
+    <main>
+      <Stage/>
+    </main>
+  </div>
 }

@@ -1,8 +1,19 @@
-import test_tabs { open_tab, role }
+import test_tabs { css }
+import ./helpers { balloon_gold, bare_paper, canvas, color_on_envelope, is_near, open_game }
 
-test "a picture has its stamp where its description says" with test_tabs {
-  tab = open_tab("/")
-  picture = role(:img, "Balloon at column 2, row 1.")
-  expect tab.color_at(picture, 125.0, 130.0).r > 150
-  expect tab.color_at(picture, 150.0, 330.0).r < 60
+with test_tabs
+
+test "the first envelope has its stamp at the bottom, and its picture has it at the top" {
+  tab = open_game()
+  expect tab.name_of(canvas())
+    == "An envelope of 6 by 4 squares, addressed in columns 3 to 5 of row 2. "
+      + "Balloon at column 2, row 3, needs 1."
+  expect is_near(color_on_envelope(tab, 1.25, 3.55), balloon_gold)
+  expect is_near(color_on_envelope(tab, 2.25, 3.55), bare_paper)
+
+  picture = css(".leaf canvas")
+  square = tab.bounding_box(picture).width / 6.0
+  expect tab.name_of(picture) == "Balloon at column 2, row 1."
+  expect is_near(tab.color_at(picture, 1.27 * square, 1.7 * square), balloon_gold)
+  expect is_near(tab.color_at(picture, 1.27 * square, 3.7 * square), 0x2a2523)
 }

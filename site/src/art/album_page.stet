@@ -2,7 +2,7 @@
 import browser
 import ../rules/grid { Rect }
 import ../rules/puzzle { Puzzle }
-import ./pen { Area, Pen, fill, serif, square, stroke, write }
+import ./drawing { Area, Pen, fill, serif, square, stroke, write }
 import ./stamps { draw_stamp }
 
 // Without `has_stamps`, the page has only the empty spaces where they will go.

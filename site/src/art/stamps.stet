@@ -3,7 +3,7 @@ import browser
 import math { tau }
 import ../rules/stamp { Design, Stamp }
 import ./engravings { color_of, marks_of }
-import ./pen { Area, Pen, disc, fill, layer, serif, set_shadow, stroke, write }
+import ./drawing { Area, Pen, disc, fill, layer, serif, set_shadow, stroke, write }
 
 const paper = "#fffaee"
 const dark_ink = "#2b1d26d9"

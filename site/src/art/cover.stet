@@ -1,0 +1,75 @@
+// Draws the envelope, which collectors call a cover. The pen's origin is its top left corner.
+import browser
+import ../rules/letter { Letter }
+import ../rules/stamp { Stamp }
+import ../stage/pose { Pose }
+import ./address { draw_address }
+import ./album_page { draw_ruling }
+import ./engravings { color_of }
+import ./drawing { Area, Pen, disc, fill, layer, scatter, serif, set_shadow, stroke, write }
+import ./stamps { draw_number, draw_stamp }
+
+// The striped border lies outside the squares.
+pub const border = 16.0
+
+pub fn draw_cover(pen: Pen, letter: Letter, pose: Pose) {
+  envelope = letter.puzzle.route.start()
+  draw_paper(pen, pose.sheet)
+  draw_ruling(pen, envelope.sheet, "#7a5a2a30")
+  draw_address(pen, letter.address, Area(envelope.address), pose.wettings, envelope.ink)
+  for stamp in letter.puzzle.picture() { draw_mount(pen, stamp) }
+}
+
+pub fn draw_stamps(pen: Pen, letter: Letter, pose: Pose) {
+  for posed in pose.stamps.sorted_by(it => it.stamp.is_loose()) {
+    draw_stamp(pen, posed.stamp.design, posed.area, lift: posed.lift)
+    draw_number(pen, posed.stamp, posed.area)
+    if posed.lift == 0.0 and letter.puzzle.is_in_place(posed.stamp) { draw_tick(pen, posed.area) }
+  }
+}
+
+fn draw_paper(pen: Pen, sheet: Area) {
+  paper = sheet.inset(-border).path(radius: 7.0)
+  layer(pen, () => {
+    set_shadow(pen, "rgb(0 10 8 / 0.55)", 30.0, 12.0)
+    fill(pen, paper, "#f7eed8")
+  })
+
+  layer(pen, () => {
+    pen.clip(paper)
+    for n in -1..((sheet.width + sheet.height) / 56.0).to_int_clamped() + 2 {
+      stripe = Path2D("M{n * 56} -20h34l-800 800h-34z")
+      fill(pen, stripe, if n % 2 == 0 { "#bd4438" } else { "#2f5b94" })
+    }
+  })
+
+  (x, y) = sheet.middle()
+  aging = pen.create_radial_gradient(x, y, 80, x, y, sheet.width * 0.65)
+  aging.add_color_stop(0, "#f3e6c6")
+  aging.add_color_stop(1, "#e3cd9f")
+  pen.fill_style = aging
+  pen.fill(sheet.inset(-3.0).path())
+  for n in 0..50 {
+    speck = disc(scatter(n) * sheet.width, scatter(n + 70) * sheet.height, 3.0 * scatter(n + 140))
+    fill(pen, speck, "#94642a1c")
+  }
+}
+
+// A mount marks where the picture has a stamp.
+fn draw_mount(pen: Pen, stamp: Stamp) {
+  (area, color) = (Area(stamp.place).inset(8.0), color_of(stamp.design))
+  (x, y) = area.middle()
+  fill(pen, area.path(radius: 4.0), "{color}26")
+  write(pen, stamp.design.title, x, y, "italic bold 16px {serif}", color)
+  layer(pen, () => {
+    pen.set_line_dash([8, 7])
+    stroke(pen, area.path(radius: 4.0), color, 2.5)
+  })
+}
+
+fn draw_tick(pen: Pen, area: Area) {
+  (x, y) = (area.x + 16.0, area.y + 16.0)
+  fill(pen, disc(x, y, 13.0), "#fffaee")
+  fill(pen, disc(x, y, 11.0), "#237a45")
+  stroke(pen, Path2D("M{x - 5.0} {y}l4 4l6-8"), "#fffaee", 2.6)
+}

@@ -1,0 +1,39 @@
+// What the page tests share.
+import test_tabs { BrowserTab, TestColor, css, open_blank_tab, wait }
+
+// Every frame has to be drawn, so a low rate keeps the tests quick.
+pub fn open_game(address: Str = "/") -> BrowserTab {
+  tab = open_blank_tab()
+  tab.set_frame_rate(10)
+  tab.visit(address)
+  wait(200ms)
+  tab
+}
+
+pub fn canvas() -> Text { css("#envelope") }
+
+// The canvas's description of the stamps, without its first sentence.
+pub fn stamps_of(tab: BrowserTab) -> Text { tab.name_of(canvas()).cut_text(". ").1 else "" }
+
+// Where a point of a 6 by 4 envelope is on the canvas. In a wide window, the canvas shows 7.5
+// squares from top to bottom, and the envelope starts 0.85 of a square down.
+pub fn on_canvas(tab: BrowserTab, column: F64, row: F64) -> (F64, F64) {
+  box = tab.bounding_box(canvas())
+  square = box.height / 7.5
+  (box.width / 2.0 + (column - 3.0) * square, (row + 0.85) * square)
+}
+
+pub fn color_on_envelope(tab: BrowserTab, column: F64, row: F64) -> TestColor {
+  wait(150ms)
+  (x, y) = on_canvas(tab, column, row)
+  tab.color_at(canvas(), x, y)
+}
+
+// The hatching on a stamp and the aging of the paper both shift a color a little.
+pub fn is_near(color: TestColor, rgb: Int) -> Bool {
+  gaps = [color.r - (rgb >> 16), color.g - ((rgb >> 8) & 255), color.b - (rgb & 255)]
+  gaps.all(gap => gap.abs() <= 24)
+}
+
+pub const bare_paper = 0xebd9b2
+pub const balloon_gold = 0xc9900c

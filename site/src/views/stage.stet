@@ -1,0 +1,38 @@
+// The canvas on which the envelope is dipped.
+import browser
+import ../art/scene { Scene, draw_scene }
+import ../game
+import ../stage/pose { Pose }
+import ../words
+
+pub view Stage() {
+  <div class="stage">
+    <canvas
+      id="envelope"
+      role="img"
+      aria-label={words.describe_envelope(game.attempt.envelope())}
+      on.mount={await animate(element)}
+    ></canvas>
+  </div>
+}
+
+fn animate(canvas: HTMLCanvasElement) {
+  pen = canvas.get_context("2d") else return
+  loop {
+    now = await Window.next_frame()
+    match_screen(canvas)
+    draw_scene(pen, game.letter, Scene {
+      pose: Pose.resting(game.attempt.envelope()),
+      seconds: now / 1000.0,
+    })
+  }
+}
+
+// More than two of the canvas's pixels to each of the page's would cost more than it shows.
+fn match_screen(canvas: HTMLCanvasElement) {
+  ratio = min(window.device_pixel_ratio, 2.0)
+  width = (F64(canvas.client_width) * ratio).round().to_int_clamped(low: 1)
+  height = (F64(canvas.client_height) * ratio).round().to_int_clamped(low: 1)
+  if canvas.width != width { canvas.width = width }
+  if canvas.height != height { canvas.height = height }
+}

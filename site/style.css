@@ -41,6 +41,15 @@ main { grid-area: main; display: grid; grid-template: minmax(0, 1fr) auto / minm
 .stage { position: relative }
 .stage canvas { position: absolute; width: 100%; height: 100% }
 
+/* The controls. The status keeps its height, so that the canvas never moves under a drag. */
+
+.controls { display: grid; gap: 4px; padding: 6px 16px 14px }
+#status { display: grid; place-content: safe center; height: 2.5em; overflow-y: auto; font-size: 1.05rem; line-height: 1.2; text-align: center }
+#status.risky { color: #ffb3a3 }
+.buttons { display: flex; flex-wrap: wrap; justify-content: center; gap: 6px 24px }
+.group { display: flex; align-items: center; gap: 4px }
+#dip { width: 6.4rem; margin-left: 4px; padding-inline: 0 }
+
 /* The open leaf. */
 
 .leaf {
@@ -61,6 +70,11 @@ main { grid-area: main; display: grid; grid-template: minmax(0, 1fr) auto / minm
 .leaf figure { margin: 0 }
 .leaf figcaption { margin-top: 4px; color: var(--sepia); font-size: 0.95rem; font-style: italic }
 .note { font-size: 1.1rem; line-height: 1.4; text-wrap: pretty }
+.leaf hgroup p, .tally dt { color: var(--sepia); font-size: 0.75rem; letter-spacing: 0.12em; text-transform: uppercase }
+.tally { display: flex; justify-content: space-around; gap: 12px; padding: 12px 0; border-block: 1px solid var(--gilt) }
+.tally div { display: block }
+.tally dd { margin: 0; font-size: 1.7rem; line-height: 1.2 }
+.tally .spent dd { color: var(--red-ink) }
 .picture { display: block; width: 100%; height: auto }
 
 @media (max-width: 820px) {
@@ -73,5 +87,10 @@ main { grid-area: main; display: grid; grid-template: minmax(0, 1fr) auto / minm
   .leaf figure { grid-area: 1 / 1 / 3; align-self: center }
   .leaf figcaption { display: none }
   .leaf h2 { font-size: 1.25rem }
+  .tally { justify-content: space-between; padding: 0; border: 0 }
+  .tally dt, .leaf hgroup p { font-size: 0.68rem; letter-spacing: 0.06em }
+  .tally dd { font-size: 1.15rem }
+  .controls { padding: 4px 6px 6px }
+  #status { height: 3.7em; font-size: 0.92rem }
   .note { grid-column: 1 / -1; font-size: 0.92rem; line-height: 1.25 }
 }

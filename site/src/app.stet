@@ -1,5 +1,6 @@
 // A puzzle in which an envelope is dipped in water, to float its stamps into a pictured layout.
 import ./views/album_leaf { AlbumLeaf }
+import ./views/controls { Controls }
 import ./views/stage { Stage }
 
 view Page() {
@@ -10,6 +11,7 @@ view Page() {
     <AlbumLeaf/>
     <main>
       <Stage/>
+      <Controls/>
     </main>
   </div>
 }

@@ -1,6 +1,56 @@
 // The game that's being played.
-import ./rules/album
+import router
+import extra/undo { History }
 import ./rules/attempt { Attempt }
+import ./rules/grid { Dip }
+import ./rules/source { Source }
 
-pub var letter = album.letters[0]
-pub var attempt = Attempt(album.letters[0].puzzle)
+live wanted = read_address() else :album(1)
+
+pub var source = @wanted
+pub var letter = @source.letter()
+pub var attempt = Attempt(@letter.puzzle)
+pub var history = History<Attempt>.new()
+
+// The dip that the player is thinking of. It's always one that the attempt allows.
+pub var aim: Dip? = none
+
+fn read_address() -> Source? { Source.numbered(try router.query("envelope")?.to_int()) }
+
+task follow_address {
+  restart on @wanted
+
+  if @wanted == @source { return }
+  @source = @wanted
+  @letter = @source.letter()
+  @attempt = Attempt(@letter.puzzle)
+  @history.clear()
+  aim_at(none)
+}
+
+pub fn aim_at(dip: Dip?) {
+  @aim = if dip is some(chosen) and @attempt.allows(chosen) { chosen } else { none }
+}
+
+pub fn dip() {
+  aimed = @aim else return
+  @history.record(@attempt)
+  @attempt.dip(aimed)
+  aim_at(none)
+}
+
+pub fn undo() {
+  @history.undo(edit @attempt)
+  aim_at(none)
+}
+
+pub fn redo() {
+  @history.redo(edit @attempt)
+  aim_at(none)
+}
+
+// This undoes every dip, so Redo can bring them back.
+pub fn start_over() {
+  while @history.can_undo() { @history.undo(edit @attempt) }
+  aim_at(none)
+}

@@ -37,3 +37,17 @@ pub fn is_near(color: TestColor, rgb: Int) -> Bool {
 
 pub const bare_paper = 0xebd9b2
 pub const balloon_gold = 0xc9900c
+
+pub fn status_of(tab: BrowserTab) -> Text { tab.texts(css("#status")).join("") }
+
+// The dips, the par and the address's wettings.
+pub fn tally_of(tab: BrowserTab) -> List<Text> { tab.texts(css(".tally dd")) }
+
+pub fn aim(tab: BrowserTab, edge: Str, depth: Int) {
+  for _ in 0..depth { tab.click(edge) }
+}
+
+pub fn dip(tab: BrowserTab, edge: Str, depth: Int) {
+  aim(tab, edge, depth)
+  tab.click("Dip {depth} deep")
+}

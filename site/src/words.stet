@@ -1,5 +1,7 @@
 // The game's state in words, for the status line and for anyone who can't see the canvas.
+import ./rules/attempt { Attempt }
 import ./rules/envelope { Envelope }
+import ./rules/grid { Dip }
 import ./rules/stamp { Stamp }
 
 // Columns and rows count from 1, and are those of a stamp's top left square.
@@ -16,4 +18,47 @@ pub fn describe_envelope(envelope: Envelope) -> Text {
   stamps = envelope.stamps.map(stamp => " {describe_place(stamp)}, needs {stamp.soakings_left}.")
   "An envelope of {sheet.width()} by {sheet.height()} squares, addressed in columns "
     + "{address.left + 1} to {address.right} of row {address.top + 1}.{stamps.join("")}"
+}
+
+// What a dip would do, for a player who hasn't made it yet.
+pub fn forecast(envelope: Envelope, dip: Dip) -> Text {
+  after = envelope.dipped(dip)
+  water = envelope.sheet.submerged(dip)
+  var moved = List<Str>(), caught = List<Str>(), softened = List<Str>()
+  for i, stamp in envelope.stamps {
+    if after.stamps[i].place != stamp.place {
+      moved.push(stamp.design.title)
+    } else if stamp.soaked(water).is_loose() {
+      caught.push(stamp.design.title)
+    } else if stamp.place.overlaps(water) {
+      softened.push(stamp.design.title)
+    }
+  }
+
+  stamps = will(moved, "float") + will(caught, "be caught") + will(softened, "soften")
+  "{dip.edge.label} edge, {dip.depth} deep."
+    + (if stamps.is_empty() { " No stamp will get wet." } else { stamps })
+    + address_warning(envelope, after)
+}
+
+fn will(names: [Str], verb: Str) -> Text {
+  last = names.last() else return ""
+  others = names[..names.size - 1].join(", ")
+  if others.is_empty() { " {last} will {verb}." } else { " {others} and {last} will {verb}." }
+}
+
+fn address_warning(before: Envelope, after: Envelope) -> Text {
+  if after.has_run() { return " The ink will run!" }
+  if after.wettings > before.wettings { " The address will get wet." } else { "" }
+}
+
+pub fn progress(attempt: Attempt) -> Text {
+  if attempt.dip_count() == 0 { return "Pull a drop in from any edge, and let go to dip." }
+  stamps = attempt.envelope().stamps
+  in_place = stamps.count(stamp => attempt.puzzle.is_in_place(stamp))
+  match attempt.outcome() {
+    :open => "{in_place} of {stamps.size.with_noun("stamp", "stamps")} in place."
+    :matched => "That's the picture, in {attempt.dip_count().with_noun("dip", "dips")}."
+    :ruined => "The ink has run, and the address can't be read."
+  }
 }

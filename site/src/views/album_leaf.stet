@@ -6,6 +6,7 @@ import ./picture { Picture }
 pub view AlbumLeaf() {
   <aside class="leaf light" aria-label="Album page">
     <hgroup>
+      <p>{game.source.heading()}</p>
       <h2>{game.letter.title}</h2>
     </hgroup>
     <figure>
@@ -18,6 +19,19 @@ pub view AlbumLeaf() {
       />
       <figcaption>"Make the envelope look like this."</figcaption>
     </figure>
+    <Tally/>
     <p class="note">{game.letter.note}</p>
   </aside>
+}
+
+view Tally() {
+  envelope = game.attempt.envelope()
+
+  <dl class="tally">
+    <div><dt>"Dips"</dt><dd>{game.attempt.dip_count()}</dd></div>
+    <div><dt>"Par"</dt><dd>{game.attempt.puzzle.par()}</dd></div>
+    <div class.spent={envelope.wettings >= envelope.ink}>
+      <dt>"Address wet"</dt><dd>"{envelope.wettings} of {envelope.ink}"</dd>
+    </div>
+  </dl>
 }

@@ -1,0 +1,61 @@
+// The bar under the basin.
+import icons { Icon }
+import ../game
+import ../rules/grid { Dip, Edge }
+import ../words
+
+pub view Controls() {
+  <section class="controls" aria-label="Controls">
+    <Status/>
+    <div class="buttons">
+      <DipChooser/>
+      <div class="group">
+        <button class="ghost" disabled={not game.history.can_undo()} on.click={game.undo()}>
+          <Icon name={icons.undo_2}/>"Undo"
+        </button>
+        <button class="ghost" disabled={not game.history.can_redo()} on.click={game.redo()}>
+          <Icon name={icons.redo_2}/>"Redo"
+        </button>
+        <button class="ghost" disabled={not game.history.can_undo()} on.click={game.start_over()}>
+          <Icon name={icons.rotate_ccw}/>"Reset"
+        </button>
+      </div>
+    </div>
+  </section>
+}
+
+view Status() {
+  live is_risky = game.aim is some(dip) and game.attempt.envelope().dipped(dip).has_run()
+
+  <p id="status" role="status" class.risky={@is_risky}>
+    if game.aim is some(dip) {
+      {words.forecast(game.attempt.envelope(), dip)}
+    } else {
+      {words.progress(game.attempt)}
+    }
+  </p>
+}
+
+view DipChooser() {
+  <div class="group">
+    <div class="segmented" role="group" aria-label="Edge to dip">
+      for edge in Edge.all {
+        <button
+          aria-pressed={game.aim?.edge == edge}
+          disabled={game.attempt.outcome() != :open}
+          on.click={game.aim_at(deeper(edge))}
+        >
+          {edge.label}
+        </button>
+      }
+    </div>
+    <button id="dip" class="primary" disabled={game.aim is none} on.click={game.dip()}>
+      if game.aim is some(dip) { "Dip {dip.depth} deep" } else { "Dip" }
+    </button>
+  </div>
+}
+
+// Each press on an edge goes one square deeper, until a press at the far side cancels the dip.
+fn deeper(edge: Edge) -> Dip {
+  Dip { edge, depth: if game.aim is some(dip) and dip.edge == edge { dip.depth + 1 } else { 1 } }
+}

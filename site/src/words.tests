@@ -1,0 +1,16 @@
+import ./rules/sketch { read_dips, read_envelope }
+
+fn forecast_of(dip: Str, ink: Int) -> Text {
+  envelope =
+    read_envelope(".CM..\n.A..#\n.P...\n.Y...", "C1 M2 A1 P1 Y1", ink) else panic("unreadable")
+  forecast(envelope, (read_dips(dip) else panic("unreadable"))[0])
+}
+
+expect forecast_of("left 1", 0) == "Left edge, 1 deep. No stamp will get wet."
+expect forecast_of("right 1", 0) == "Right edge, 1 deep. No stamp will get wet. The ink will run!"
+
+expect forecast_of("right 3", 1)
+  == "Right edge, 3 deep. Moon will soften. The address will get wet."
+
+expect forecast_of("left 3", 0)
+  == "Left edge, 3 deep. Anchor, Pear and Butterfly will float. Crown will be caught. Moon will soften."

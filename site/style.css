@@ -39,7 +39,8 @@ h1 { margin: 0 auto 0 0; font-size: 1.6rem; font-style: italic; font-weight: 400
 main { grid-area: main; display: grid; grid-template: minmax(0, 1fr) auto / minmax(0, 1fr) }
 
 .stage { position: relative }
-.stage canvas { position: absolute; width: 100%; height: 100% }
+.stage canvas { position: absolute; width: 100%; height: 100%; cursor: grab; touch-action: none; user-select: none }
+.stage canvas.pulling { cursor: grabbing }
 
 /* The controls. The status keeps its height, so that the canvas never moves under a drag. */
 

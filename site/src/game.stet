@@ -2,7 +2,7 @@
 import router
 import extra/undo { History }
 import ./rules/attempt { Attempt }
-import ./rules/grid { Dip }
+import ./rules/grid { Dip, Edge }
 import ./rules/source { Source }
 
 live wanted = read_address() else :album(1)
@@ -30,6 +30,12 @@ task follow_address {
 
 pub fn aim_at(dip: Dip?) {
   @aim = if dip is some(chosen) and @attempt.allows(chosen) { chosen } else { none }
+}
+
+// Each call goes one square deeper, until one at the far side cancels the aim.
+pub fn aim_deeper(edge: Edge) {
+  depth = if @aim is some(aimed) and aimed.edge == edge { aimed.depth + 1 } else { 1 }
+  aim_at(Dip { edge, depth })
 }
 
 pub fn dip() {

@@ -51,3 +51,15 @@ pub fn dip(tab: BrowserTab, edge: Str, depth: Int) {
   aim(tab, edge, depth)
   tab.click("Dip {depth} deep")
 }
+
+pub fn point_at(tab: BrowserTab, column: F64, row: F64) {
+  (x, y) = on_canvas(tab, column, row)
+  tab.point_at(canvas(), x, y)
+}
+
+// Presses at one point of the envelope and moves to another, without letting go.
+pub fn pull(tab: BrowserTab, from: (F64, F64), to: (F64, F64)) {
+  point_at(tab, from.0, from.1)
+  tab.pointer_down()
+  point_at(tab, to.0, to.1)
+}

@@ -1,13 +1,16 @@
 // Puts one frame together.
 import browser
+import ../rules/envelope { Envelope }
+import ../rules/grid { Dip }
 import ../rules/letter { Letter }
 import ../stage/pose { Pose }
 import ./basin { draw_basin_back, draw_basin_front, draw_room }
 import ./cover { draw_cover, draw_stamps }
 import ./drawing { Pen, layer }
+import ./preview { draw_drops, draw_landings, draw_waterline }
 
 // `seconds` moves the water and the steam.
-pub data Scene { pose: Pose, seconds: F64 }
+pub data Scene { envelope: Envelope, pose: Pose, aim: Dip?, has_drops: Bool, seconds: F64 }
 
 pub fn draw_scene(pen: Pen, letter: Letter, scene: Scene) {
   pose = scene.pose
@@ -28,5 +31,10 @@ pub fn draw_scene(pen: Pen, letter: Letter, scene: Scene) {
 
 fn draw_envelope(pen: Pen, letter: Letter, scene: Scene) {
   draw_cover(pen, letter, scene.pose)
+  if scene.aim is some(dip) { draw_landings(pen, scene.envelope, dip) }
   draw_stamps(pen, letter, scene.pose)
+  if scene.aim is some(dip) { draw_waterline(pen, scene.envelope, dip) }
+  if scene.has_drops {
+    draw_drops(pen, scene.envelope.sheet, scene.aim, scene.seconds)
+  }
 }

@@ -1,7 +1,9 @@
 // Where the envelope and its stamps are at one instant, and where the camera is to see them. The
 // room's origin is the middle of the water's surface.
+import math { tau }
 import ../art/drawing { Area }
 import ../rules/envelope { Envelope }
+import ../rules/grid { Edge }
 import ../rules/stamp { Stamp }
 
 // How far above the water the envelope waits.
@@ -43,6 +45,14 @@ pub fn Pose.view(self, width: F64, height: F64) -> Area {
     width: width * zoom,
     height: height * zoom,
   }
+}
+
+// The clockwise turn that brings an edge to the bottom.
+pub table turn_for(edge: Edge) -> F64 {
+  :left   => -tau / 4.0
+  :top    => tau / 2.0
+  :bottom => 0.0
+  :right  => tau / 4.0
 }
 
 pub fn mix(from: F64, to: F64, share: F64) -> F64 { from + (to - from) * share }

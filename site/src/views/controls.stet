@@ -1,7 +1,7 @@
 // The bar under the basin.
 import icons { Icon }
 import ../game
-import ../rules/grid { Dip, Edge }
+import ../rules/grid { Edge }
 import ../words
 
 pub view Controls() {
@@ -43,7 +43,7 @@ view DipChooser() {
         <button
           aria-pressed={game.aim?.edge == edge}
           disabled={game.attempt.outcome() != :open}
-          on.click={game.aim_at(deeper(edge))}
+          on.click={game.aim_deeper(edge)}
         >
           {edge.label}
         </button>
@@ -53,9 +53,4 @@ view DipChooser() {
       if game.aim is some(dip) { "Dip {dip.depth} deep" } else { "Dip" }
     </button>
   </div>
-}
-
-// Each press on an edge goes one square deeper, until a press at the far side cancels the dip.
-fn deeper(edge: Edge) -> Dip {
-  Dip { edge, depth: if game.aim is some(dip) and dip.edge == edge { dip.depth + 1 } else { 1 } }
 }

@@ -2,6 +2,7 @@
 import browser
 import ../art/scene { Scene, draw_scene }
 import ../game
+import ../pointer
 import ../stage/pose { Pose }
 import ../words
 
@@ -11,7 +12,12 @@ pub view Stage() {
       id="envelope"
       role="img"
       aria-label={words.describe_envelope(game.attempt.envelope())}
+      class.pulling={pointer.pull is not none}
       on.mount={await animate(element)}
+      on.pointerdown={pointer.press(event)}
+      on.pointermove={pointer.move(event)}
+      on.pointerup={pointer.release(event)}
+      on.pointercancel={pointer.cancel()}
     ></canvas>
   </div>
 }
@@ -21,10 +27,18 @@ fn animate(canvas: HTMLCanvasElement) {
   loop {
     now = await Window.next_frame()
     match_screen(canvas)
-    draw_scene(pen, game.letter, Scene {
-      pose: Pose.resting(game.attempt.envelope()),
-      seconds: now / 1000.0,
-    })
+    draw_scene(pen, game.letter, scene_at(now / 1000.0))
+  }
+}
+
+fn scene_at(seconds: F64) -> Scene {
+  envelope = game.attempt.envelope()
+  Scene {
+    envelope,
+    pose: Pose.resting(envelope),
+    aim: game.aim,
+    has_drops: game.attempt.outcome() == :open,
+    seconds,
   }
 }
 

@@ -1,0 +1,74 @@
+import test_tabs { BrowserTab }
+import ./helpers {
+  bare_paper, canvas, color_on_envelope, is_near, on_canvas, open_game, point_at, status_of,
+  tally_of,
+}
+
+with test_tabs
+
+const bottom_drop = (3.0, 4.5)
+
+test "the first envelope is solved just as its note says" {
+  tab = open_game()
+  helpers.pull(tab, bottom_drop, (3.0, 2.2))
+  expect status_of(tab) == "Bottom edge, 2 deep. Balloon will float."
+  tab.pointer_up()
+  expect status_of(tab) == "That's the picture, in 1 dip."
+}
+
+test "a drop keeps its edge wherever it's pulled, and the water is drawn up to its line" {
+  (from, to, words, wet, dry) = each(
+    ((-0.5, 2.0), (0.9, -0.5), "Left edge, 1 deep.", (0.9, 1.0), (2.2, 0.5)),
+    ((3.0, -0.5), (6.5, 2.8), "Top edge, 3 deep.", (4.5, 2.9), (4.5, 3.1)),
+    ((6.5, 2.0), (4.3, 2.0), "Right edge, 2 deep.", (4.1, 3.5), (3.9, 3.5)),
+    ((3.0, 4.5), (3.0, 3.4), "Bottom edge, 1 deep.", (4.5, 3.1), (4.5, 2.9)),
+  )
+  tab = open_game()
+  helpers.pull(tab, from, to)
+  expect status_of(tab).starts_with(words)
+  expect is_near(color_on_envelope(tab, wet.0, wet.1), 0xacc8bb)
+  expect is_near(color_on_envelope(tab, dry.0, dry.1), bare_paper)
+}
+
+test "a swipe across the paper brings the water from behind it, no further than the far edge" {
+  tab = open_game()
+  helpers.pull(tab, (2.0, 3.0), (2.8, 3.1))
+  expect status_of(tab).starts_with("Left edge, 3 deep.")
+  point_at(tab, 7.4, 0.0)
+  expect status_of(tab).starts_with("Left edge, 6 deep.")
+}
+
+test "a drop that's put back makes no dip" {
+  tab = open_game()
+  helpers.pull(tab, bottom_drop, (3.0, 2.0))
+  point_at(tab, 3.0, 4.4)
+  tab.pointer_up()
+  expect tally_of(tab)[0] == "0" and tab.is_disabled("Dip")
+}
+
+fn click_at(tab: BrowserTab, point: (F64, F64)) {
+  helpers.pull(tab, point, (point.0 + 0.05, point.1))
+  tab.pointer_up()
+}
+
+test "clicks on a drop aim deeper without dipping, and a click elsewhere cancels" {
+  tab = open_game()
+  click_at(tab, bottom_drop)
+  click_at(tab, (3.0, 3.0))
+  expect tab.is_enabled("Dip 2 deep")
+  click_at(tab, (5.0, 0.5))
+  expect tally_of(tab)[0] == "0" and tab.is_disabled("Dip")
+}
+
+test "a second finger is ignored, and a touch that's interrupted makes no dip" {
+  tab = open_game()
+  (x, y) = on_canvas(tab, 3.0, 4.5)
+  tab.finger_down(canvas(), x, y)
+  tab.finger_move(canvas(), x, on_canvas(tab, 3.0, 2.0).1)
+  tab.finger_down(canvas(), 100.0, 100.0, finger: 2)
+  tab.finger_move(canvas(), 400.0, 100.0, finger: 2)
+  tab.finger_up(finger: 2)
+  expect tab.is_enabled("Dip 2 deep")
+  tab.cancel_touch()
+  expect tally_of(tab)[0] == "0" and tab.is_disabled("Dip")
+}

@@ -1,9 +1,11 @@
 // The game that's being played.
 import router
 import extra/undo { History }
+import ./playback
 import ./rules/attempt { Attempt }
 import ./rules/grid { Dip, Edge }
 import ./rules/source { Source }
+import ./stage/plunge { Plunge }
 
 live wanted = read_address() else :album(1)
 
@@ -28,7 +30,9 @@ task follow_address {
   aim_at(none)
 }
 
+// Everything that the player does comes through here, and none of it waits for an animation.
 pub fn aim_at(dip: Dip?) {
+  playback.cut_short()
   @aim = if dip is some(chosen) and @attempt.allows(chosen) { chosen } else { none }
 }
 
@@ -40,9 +44,11 @@ pub fn aim_deeper(edge: Edge) {
 
 pub fn dip() {
   aimed = @aim else return
+  plunge = Plunge(@attempt.envelope(), aimed)
   @history.record(@attempt)
   @attempt.dip(aimed)
   aim_at(none)
+  playback.show(plunge)
 }
 
 pub fn undo() {

@@ -1,6 +1,7 @@
 // Dipping with a mouse or a finger.
 import ./art/drawing { square }
 import ./game
+import ./playback
 import ./stage/pose { Pose }
 import ./stage/pull { Point, Pull }
 
@@ -15,6 +16,7 @@ task forget_stale_pull {
 
 pub fn press(event: PointerEvent) {
   if event.button != 0 or (@pull is not none and not is_pulling(event)) { return }
+  playback.cut_short()
   @pull = Pull(game.attempt.envelope().sheet, game.aim, event.id, locate(event))
 }
 

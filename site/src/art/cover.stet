@@ -15,6 +15,10 @@ pub const border = 16.0
 pub fn draw_cover(pen: Pen, letter: Letter, pose: Pose) {
   envelope = letter.puzzle.route.start()
   draw_paper(pen, pose.sheet)
+  if pose.damp_patch is some(patch) {
+    fill(pen, patch.path(), "rgb(120 85 40 / {(0.22 * pose.dampness).to_fixed(3)})")
+  }
+
   draw_ruling(pen, envelope.sheet, "#7a5a2a30")
   draw_address(pen, letter.address, Area(envelope.address), pose.wettings, envelope.ink)
   for stamp in letter.puzzle.picture() { draw_mount(pen, stamp) }

@@ -21,6 +21,8 @@ pub data Pose {
   y: F64,
   angle: F64 = 0.0,
   grip: F64 = 0.0,
+  damp_patch: Area? = none,
+  dampness: F64 = 0.0,
 }
 
 pub fn Pose.resting(envelope: Envelope) -> Pose {
@@ -45,6 +47,11 @@ pub fn Pose.view(self, width: F64, height: F64) -> Area {
     width: width * zoom,
     height: height * zoom,
   }
+}
+
+// How far a turned sheet reaches above its middle, and below it.
+pub fn half_height(sheet: Area, angle: F64) -> F64 {
+  (angle.sin().abs() * sheet.width + angle.cos().abs() * sheet.height) / 2.0
 }
 
 // The clockwise turn that brings an edge to the bottom.

@@ -2,6 +2,7 @@
 import browser
 import ../art/scene { Scene, draw_scene }
 import ../game
+import ../playback
 import ../pointer
 import ../stage/pose { Pose }
 import ../words
@@ -35,10 +36,10 @@ fn scene_at(seconds: F64) -> Scene {
   envelope = game.attempt.envelope()
   Scene {
     envelope,
-    pose: Pose.resting(envelope),
+    pose: playback.showing?.pose_at(playback.seconds) else Pose.resting(envelope),
     aim: game.aim,
-    has_drops: game.attempt.outcome() == :open,
-    seconds,
+    has_drops: game.attempt.outcome() == :open and playback.showing is none,
+    seconds: if playback.prefers_stillness() { 0.0 } else { seconds },
   }
 }
 

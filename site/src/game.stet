@@ -1,13 +1,16 @@
 // The game that's being played.
 import router
 import extra/undo { History }
+import ./collection
 import ./playback
 import ./rules/attempt { Attempt }
 import ./rules/grid { Dip, Edge }
 import ./rules/source { Source }
 import ./stage/plunge { Plunge }
 
-live wanted = read_address() else :album(1)
+// This is fixed when the page opens, so that finishing an envelope doesn't whisk it away.
+var default_source = collection.first_unfinished()
+live wanted = read_address() else @default_source
 
 pub var source = @wanted
 pub var letter = @source.letter()
@@ -18,6 +21,12 @@ pub var history = History<Attempt>.new()
 pub var aim: Dip? = none
 
 fn read_address() -> Source? { Source.numbered(try router.query("envelope")?.to_int()) }
+
+pub fn go_to(next: Source) {
+  match next {
+    :album(number) => router.push("?envelope={number}")
+  }
+}
 
 task follow_address {
   restart on @wanted
@@ -49,6 +58,9 @@ pub fn dip() {
   @attempt.dip(aimed)
   aim_at(none)
   playback.show(plunge)
+  if @attempt.outcome() == :matched and @source is :album(number) {
+    collection.record(number, @attempt.dip_count())
+  }
 }
 
 pub fn undo() {

@@ -38,6 +38,8 @@ pub fn is_near(color: TestColor, rgb: Int) -> Bool {
 pub const bare_paper = 0xebd9b2
 pub const balloon_gold = 0xc9900c
 
+pub fn title_of(tab: BrowserTab) -> Text { tab.texts(css(".leaf h2")).join("") }
+
 pub fn status_of(tab: BrowserTab) -> Text { tab.texts(css("#status")).join("") }
 
 // The dips, the par and the address's wettings.

@@ -19,3 +19,9 @@ pub fn Source.heading(self) -> Text {
     :album(number) => "Envelope {number} of {album.letters.size}"
   }
 }
+
+pub fn Source.next(self) -> Source? {
+  match self {
+    :album(number) => Source.numbered(number + 1)
+  }
+}

@@ -1,5 +1,5 @@
 import test_tabs { css }
-import ../helpers { aim, dip, open_game, stamps_of, status_of, tally_of }
+import ../helpers { aim, dip, open_game, stamps_of, status_of, tally_of, title_of }
 
 with test_tabs
 
@@ -62,5 +62,5 @@ test "Reset takes back every dip, and Redo makes them again until there's a new 
 
 test "an address that names no envelope opens the first" {
   tab = open_game(address: "/?envelope={each("0", "25", "two")}")
-  expect tab.texts(css(".leaf h2")) == ["First Flight"]
+  expect title_of(tab) == "First Flight"
 }

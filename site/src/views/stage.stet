@@ -6,6 +6,7 @@ import ../playback
 import ../pointer
 import ../stage/pose { Pose }
 import ../words
+import ./verdict { Verdict }
 
 pub view Stage() {
   <div class="stage">
@@ -20,6 +21,7 @@ pub view Stage() {
       on.pointerup={pointer.release(event)}
       on.pointercancel={pointer.cancel()}
     ></canvas>
+    if playback.showing is none { <Verdict/> }
   </div>
 }
 

@@ -1,0 +1,21 @@
+// What the player has finished, which the browser keeps between visits.
+import storage
+import ./rules/album
+import ./rules/scores { Grade, Scores }
+import ./rules/source { Number, Source }
+
+live scores = storage.slot("scores", Scores {})
+
+pub fn record(number: Number, dips: Int) { @scores.change(it => it.record(number, dips)) }
+
+pub fn grade_of(number: Number) -> Grade? {
+  Grade(try @scores.value.fewest_dips.get(number), album.letters[number - 1].puzzle.par())
+}
+
+pub fn first_unfinished() -> Source {
+  for number in 1..=album.letters.size {
+    if grade_of(number) is none { return :album(number) }
+  }
+
+  :album(1)
+}

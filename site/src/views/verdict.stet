@@ -1,0 +1,45 @@
+// The slip that lands on the basin when an attempt is over.
+import icons { Icon }
+import ../game
+import ../rules/scores { Grade }
+
+pub view Verdict() {
+  match game.attempt.outcome() {
+    :open => {}
+    :matched => <Delivered/>
+    :ruined => <Undeliverable/>
+  }
+}
+
+view Delivered() {
+  (dips, par) = (game.attempt.dip_count(), game.attempt.puzzle.par())
+  grade = Grade(dips, par)
+
+  <section class="verdict light" aria-label="Result">
+    <p class="postmark"><span>{grade.star_row()}</span><strong>{grade.label}</strong></p>
+    <div>
+      <p class="summary">
+        if dips <= par {
+          "It can't be done in fewer dips."
+        } else {
+          "You took {dips} dips. It can be done in {par}."
+        }
+      </p>
+      if game.source.next() is some(next) {
+        <button class="primary" autofocus on.click={game.go_to(next)}>
+          "Next envelope"<Icon name={icons.arrow_right}/>
+        </button>
+      }
+    </div>
+  </section>
+}
+
+view Undeliverable() {
+  <section class="verdict light" aria-label="Result">
+    <p class="postmark returned"><span>"Return to"</span><strong>"Sender"</strong></p>
+    <div>
+      <p class="summary">"That was one wetting too many."</p>
+      <button class="primary" autofocus on.click={game.undo()}>"Take it back"</button>
+    </div>
+  </section>
+}

@@ -1,0 +1,46 @@
+import test_tabs { BrowserTab, css, wait }
+import ../helpers { dip, open_game, tally_of, title_of }
+
+with test_tabs
+
+fn verdict_of(tab: BrowserTab) -> List<Text> {
+  wait(4s)
+  tab.texts(css(".postmark span, .summary"))
+}
+
+test "the verdict waits for the dip to end, and leads on to a fresh envelope" {
+  tab = open_game()
+  dip(tab, "Bottom", 2)
+  expect not tab.is_visible("Next envelope")
+  expect verdict_of(tab) == ["★★★", "It can't be done in fewer dips."]
+  tab.press("enter")
+  expect title_of(tab) == "Any Side Up" and tab.address() == "/?envelope=2"
+  expect tally_of(tab) == ["0", "2", "0 of 1"] and tab.is_disabled("Undo")
+  tab.back()
+  expect title_of(tab) == "First Flight"
+}
+
+test "a longer way round earns fewer stars" {
+  tab = open_game()
+  dip(tab, "Bottom", 1)
+  dip(tab, "Bottom", 2)
+  expect verdict_of(tab) == ["★★☆", "You took 2 dips. It can be done in 1."]
+}
+
+test "a washed-out address is returned to sender, and earns nothing" {
+  tab = open_game()
+  dip(tab, "Top", 2)
+  dip(tab, "Bottom", 3)
+  expect verdict_of(tab) == ["Return to", "That was one wetting too many."]
+  tab.click("Take it back")
+  expect tally_of(tab) == ["1", "1", "1 of 1"]
+  tab.reload()
+  expect title_of(tab) == "First Flight"
+}
+
+test "a finish is saved at once, and the next visit starts after it" {
+  tab = open_game()
+  dip(tab, "Bottom", 2)
+  tab.reload()
+  expect title_of(tab) == "Any Side Up"
+}

@@ -78,6 +78,12 @@ main { grid-area: main; display: grid; grid-template: minmax(0, 1fr) auto / minm
 .tally .spent dd { color: var(--red-ink) }
 .picture { display: block; width: 100%; height: auto }
 
+/* Dialogs are more leaves of the album. */
+
+dialog { background: var(--cream); color: #2f251b }
+dialog > header { display: flex; align-items: center; gap: 12px }
+dialog h2 { margin: 0 auto 0 0; font-size: 1.6rem; font-weight: 400 }
+
 @media (max-width: 820px) {
   .study { grid-template: "header" auto "leaf" auto "main" 1fr / minmax(0, 1fr); height: auto; min-height: 100dvh }
   .study > header { padding: 2px 4px 2px 12px; gap: 0 }

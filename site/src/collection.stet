@@ -5,11 +5,18 @@ import ./rules/scores { Grade, Scores }
 import ./rules/source { Number, Source }
 
 live scores = storage.slot("scores", Scores {})
+pub live stars = count_stars()
 
 pub fn record(number: Number, dips: Int) { @scores.change(it => it.record(number, dips)) }
 
 pub fn grade_of(number: Number) -> Grade? {
   Grade(try @scores.value.fewest_dips.get(number), album.letters[number - 1].puzzle.par())
+}
+
+fn count_stars() -> Int {
+  var total = 0
+  for number in 1..=album.letters.size { total += grade_of(number)?.stars else 0 }
+  total
 }
 
 pub fn first_unfinished() -> Source {

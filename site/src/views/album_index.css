@@ -1,0 +1,17 @@
+.album { width: 1120px; max-width: calc(100vw - 20px) }
+
+.pages {
+  display: grid;
+  grid-template-columns: repeat(auto-fill, minmax(min(160px, 36vw), 1fr));
+  gap: 6px;
+  margin: 0;
+  padding: 0;
+  list-style: none;
+}
+
+.pages li { margin: 0 }
+.pages button { display: grid; gap: 0; width: 100%; padding: 6px; border-radius: 4px; font-size: 0.95rem; line-height: 1.25; text-align: center }
+.pages button:hover { background: #b8954f33 }
+.pages button[aria-current] { box-shadow: inset 0 0 0 2px var(--gilt) }
+.pages small, #stars { color: var(--sepia) }
+.pages .stars { color: #96660a; letter-spacing: 0.15em }

@@ -1,0 +1,55 @@
+// The whole album, which fills with stamps as the player finishes its envelopes.
+import icons { Icon }
+import widgets/dialog
+import ../collection
+import ../game
+import ../rules/album
+import ../rules/source { Number, Source }
+import ./picture { Picture }
+
+pub view AlbumIndex(on.close) {
+  fn choose(source: Source) {
+    game.go_to(source)
+    on.close()
+  }
+
+  <dialog.Dialog class="album light" aria-label="Your album" on.close={on.close()}>
+    <header>
+      <h2>"Your album"</h2>
+      <p id="stars">"{collection.stars} of {3 * album.letters.size} stars"</p>
+      <button class="ghost icon" aria-label="Close" on.click={on.close()}>
+        <Icon name={icons.x}/>
+      </button>
+    </header>
+    <ol class="pages">
+      for number in 1..=album.letters.size {
+        <li><Thumbnail number={number} on.choose={choose(:album(number))}/></li>
+      }
+    </ol>
+  </dialog.Dialog>
+}
+
+view Thumbnail(number: Number, on.choose) {
+  letter = album.letters[number - 1]
+  grade = collection.grade_of(number)
+
+  <button
+    class="plain"
+    aria-current={if game.source == :album(number) { "page" }}
+    on.click={on.choose()}
+  >
+    <Picture
+      key={grade is none}
+      puzzle={letter.puzzle}
+      width={350}
+      has_stamps={grade is not none}
+      aria-hidden="true"
+    />
+    <span>"{number}. {letter.title}"</span>
+    if grade is some(earned) {
+      <small class="stars" role="img" aria-label={earned.label}>{earned.star_row()}</small>
+    } else {
+      <small>"Par {letter.puzzle.par()}"</small>
+    }
+  </button>
+}

@@ -1,0 +1,50 @@
+import test_tabs { BrowserTab, css, wait }
+import ../helpers { balloon_gold, dip, is_near, open_game, tally_of, title_of }
+import ../rules/album
+
+with test_tabs
+
+fn shows_balloon(tab: BrowserTab) -> Bool {
+  thumbnail = css(".pages li:first-child canvas")
+  square = tab.bounding_box(thumbnail).width / 6.0
+  is_near(tab.color_at(thumbnail, 1.3 * square, 1.72 * square), balloon_gold)
+}
+
+test "a finished envelope gets its stamps and its best stars, even in another tab" {
+  (watcher, player) = (open_game(), open_game())
+  watcher.click("Album")
+  expect watcher.texts(css("#stars")) == ["0 of 72 stars"] and not shows_balloon(watcher)
+  dip(player, "Bottom", 2)
+  player.click("Reset")
+  dip(player, "Bottom", 1)
+  dip(player, "Bottom", 2)
+  wait(200ms)
+  expect watcher.texts(css(".pages li"))[..2] == ["1. First Flight ★★★", "2. Any Side Up Par 2"]
+  expect watcher.texts(css("#stars")) == ["3 of 72 stars"] and shows_balloon(watcher)
+  expect title_of(watcher) == "First Flight"
+}
+
+test "choosing another envelope opens it, and choosing the open one keeps its dips" {
+  tab = open_game()
+  dip(tab, "Bottom", 1)
+  tab.click("Album")
+  tab.click(css(".pages [aria-current]"))
+  expect tally_of(tab)[0] == "1"
+  tab.click("Album")
+  tab.click(css(".pages li:nth-child(21) button"))
+  expect title_of(tab) == "Invisible Ink" and tally_of(tab) == ["0", "6", "0 of 0"]
+}
+
+test "the whole album can be played through, for every star" {
+  set_time_limit(180s)
+  tab = open_game()
+  tab.set_reduced_motion(true)
+  tab.set_frame_rate(1)
+  for i, letter in album.letters {
+    if i > 0 { tab.click("Next envelope") }
+    for step in letter.puzzle.route.dips { dip(tab, step.edge.label, step.depth) }
+  }
+
+  tab.click("Album")
+  expect tab.texts(css("#stars")) == ["72 of 72 stars"]
+}

@@ -40,6 +40,7 @@ main { grid-area: main; display: grid; grid-template: minmax(0, 1fr) auto / minm
 
 .stage { position: relative }
 .stage canvas { position: absolute; width: 100%; height: 100%; cursor: grab; touch-action: none; user-select: none }
+.stage canvas:focus-visible { outline: 2px solid #8fe0f266; outline-offset: -2px }
 .stage canvas.pulling { cursor: grabbing }
 
 /* The controls. The status keeps its height, so that the canvas never moves under a drag. */

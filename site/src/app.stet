@@ -1,20 +1,31 @@
 // A puzzle in which an envelope is dipped in water, to float its stamps into a pictured layout.
 import icons { Icon }
+import widgets/tooltips
+import ./keys
 import ./views/album_index { AlbumIndex }
 import ./views/album_leaf { AlbumLeaf }
 import ./views/controls { Controls }
+import ./views/help { Help }
 import ./views/stage { Stage }
 
-type Overlay = | album
+type Overlay = album | help
 
 var overlay: Overlay? = none
 
 view Page() {
-  <div class="study dark">
+  <div class="study dark" on.keydown={keys.press(event)}>
     <header>
       <h1>"Soaking Off the Stamps"</h1>
       <button class="ghost" on.click={@overlay = :album}>
         <Icon name={icons.book_open}/>"Album"
+      </button>
+      <button
+        class="ghost icon"
+        aria-label="How to play"
+        data-tip="How to play"
+        on.click={@overlay = :help}
+      >
+        <Icon name={icons.circle_question_mark}/>
       </button>
     </header>
     <AlbumLeaf/>
@@ -23,5 +34,7 @@ view Page() {
       <Controls/>
     </main>
     if @overlay is some(:album) { <AlbumIndex on.close={@overlay = none}/> }
+    if @overlay is some(:help) { <Help on.close={@overlay = none}/> }
+    <tooltips.Tooltips/>
   </div>
 }

@@ -13,9 +13,12 @@ pub view Stage() {
     <canvas
       id="envelope"
       role="img"
+      tabindex="0"
       aria-label={words.describe_envelope(game.attempt.envelope())}
       class.pulling={pointer.pull is not none}
       on.mount={await animate(element)}
+      on.keydown.enter.prevent={game.dip()}
+      on.keydown.space.prevent={game.dip()}
       on.pointerdown={pointer.press(event)}
       on.pointermove={pointer.move(event)}
       on.pointerup={pointer.release(event)}

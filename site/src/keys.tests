@@ -1,0 +1,50 @@
+import test_tabs { BrowserTab }
+import ./helpers { dip, open_game, point_at, pull, status_of, tally_of }
+
+with test_tabs
+
+fn press_each(tab: BrowserTab, names: Str) {
+  for name in names.words() { tab.press(name) }
+}
+
+test "an envelope can be played with the keys alone" {
+  tab = open_game(address: "/?envelope=2")
+  press_each(tab, "right right left")
+  expect status_of(tab) == "Left edge, 1 deep. Lighthouse will float."
+  press_each(tab, "enter up up up space")
+  expect status_of(tab) == "That's the picture, in 2 dips."
+  for (name, dips) in [("z", "1"), ("y", "2"), ("r", "0")] {
+    tab.press(name)
+    expect tally_of(tab)[0] == dips
+  }
+}
+
+test "Enter dips after an arrow, and doesn't press the button that was last clicked" {
+  tab = open_game()
+  dip(tab, "Left", 1)
+  dip(tab, "Left", 1)
+  tab.click("Undo")
+  press_each(tab, "down enter")
+  expect tally_of(tab)[0] == "2"
+}
+
+test "a pull that a key interrupts makes no dip when it's let go" {
+  tab = open_game()
+  dip(tab, "Left", 1)
+  pull(tab, (3.0, 4.5), (3.0, 3.0))
+  (name, dips) = each(("escape", "1"), ("z", "0"))
+  tab.press(name)
+  point_at(tab, 3.0, 2.0)
+  tab.pointer_up()
+  expect tally_of(tab)[0] == dips
+}
+
+test "keys don't reach the game from behind the help" {
+  tab = open_game()
+  dip(tab, "Left", 1)
+  tab.click("How to play")
+  expect tab.is_visible("Pull the water up")
+  press_each(tab, "r up escape")
+  expect not tab.is_visible("Pull the water up")
+  expect tally_of(tab)[0] == "1" and tab.is_disabled("Dip")
+}

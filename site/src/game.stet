@@ -3,7 +3,7 @@ import router
 import extra/undo { History }
 import ./collection
 import ./playback
-import ./rules/attempt { Attempt }
+import ./rules/attempt { Attempt, Hint }
 import ./rules/grid { Dip, Edge }
 import ./rules/source { Source }
 import ./stage/plunge { Plunge }
@@ -19,6 +19,9 @@ pub var history = History<Attempt>.new()
 
 // The dip that the player is thinking of. It's always one that the attempt allows.
 pub var aim: Dip? = none
+
+// The hint that the player has just asked for.
+pub var hint: Hint? = none
 
 fn read_address() -> Source? { Source.numbered(try router.query("envelope")?.to_int()) }
 
@@ -42,6 +45,7 @@ task follow_address {
 // Everything that the player does comes through here, and none of it waits for an animation.
 pub fn aim_at(dip: Dip?) {
   playback.cut_short()
+  @hint = none
   @aim = if dip is some(chosen) and @attempt.allows(chosen) { chosen } else { none }
 }
 
@@ -61,6 +65,12 @@ pub fn dip() {
   if @attempt.outcome() == :matched and @source is :album(number) {
     collection.record(number, @attempt.dip_count())
   }
+}
+
+pub fn ask_for_hint() {
+  found = @attempt.hint()
+  aim_at(if found is some(:dip(next)) { next } else { none })
+  @hint = found
 }
 
 pub fn undo() {

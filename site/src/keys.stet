@@ -4,7 +4,7 @@ import ./game
 import ./pointer
 import ./rules/grid { Dip, Edge }
 
-pub type Action = pull_from(Edge) | cancel | undo | redo | reset
+pub type Action = pull_from(Edge) | cancel | undo | redo | reset | hint
 
 pub const commands: List<Command<Action>> = [
   Command { id: Action.pull_from(:bottom), label: "Pull the water up", keys: "up" },
@@ -15,6 +15,7 @@ pub const commands: List<Command<Action>> = [
   Command { id: Action.undo, label: "Undo", keys: "z" },
   Command { id: Action.redo, label: "Redo", keys: "y" },
   Command { id: Action.reset, label: "Reset", keys: "r" },
+  Command { id: Action.hint, label: "Hint", keys: "h" },
 ]
 
 var listener = shortcuts.Listener()
@@ -27,7 +28,11 @@ pub fn press(event: KeyEvent) {
     :undo => game.undo()
     :redo => game.redo()
     :reset => game.start_over()
+    :hint => game.ask_for_hint()
   }
+
+  // Enter and Space dip only from the canvas, so that they can still press buttons.
+  if game.aim is not none { Window.focus("envelope") }
 }
 
 // An arrow moves the waterline its own way, so the opposite arrow makes a dip shallower.
@@ -37,9 +42,6 @@ fn pull_from(edge: Edge) {
   } else {
     game.aim_deeper(edge)
   }
-
-  // Enter and Space dip only from the canvas, so that they can still press buttons.
-  if game.aim is not none { Window.focus("envelope") }
 }
 
 table opposite(edge: Edge) -> Edge {

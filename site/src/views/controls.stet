@@ -19,6 +19,13 @@ pub view Controls() {
         <button class="ghost" disabled={not game.history.can_undo()} on.click={game.start_over()}>
           <Icon name={icons.rotate_ccw}/>"Reset"
         </button>
+        <button
+          class="ghost"
+          disabled={game.attempt.outcome() == :matched}
+          on.click={game.ask_for_hint()}
+        >
+          <Icon name={icons.lightbulb}/>"Hint"
+        </button>
       </div>
     </div>
   </section>
@@ -28,7 +35,10 @@ view Status() {
   live is_risky = game.aim is some(dip) and game.attempt.envelope().dipped(dip).has_run()
 
   <p id="status" role="status" class.risky={@is_risky}>
-    if game.aim is some(dip) {
+    if game.hint is some(:undo(count)) {
+      "The collector went another way. Undo {count.with_noun("dip", "dips")} to follow that route."
+    } else if game.aim is some(dip) {
+      if game.hint is not none { "Try this: " }
       {words.forecast(game.attempt.envelope(), dip)}
     } else {
       {words.progress(game.attempt)}

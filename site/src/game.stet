@@ -1,4 +1,5 @@
 // The game that's being played.
+import locale
 import router
 import extra/undo { History }
 import ./collection
@@ -23,11 +24,23 @@ pub var aim: Dip? = none
 // The hint that the player has just asked for.
 pub var hint: Hint? = none
 
-fn read_address() -> Source? { Source.numbered(try router.query("envelope")?.to_int()) }
+fn read_address() -> Source? {
+  if router.query("post")?.to_int() is some(seed) { return :post(seed) }
+  Source.numbered(try router.query("envelope")?.to_int())
+}
+
+// Everyone gets the same envelope on the same date.
+pub fn todays_post() -> Source {
+  today = locale.local_date(Clock.now()) else return lucky_dip()
+  :post(Int(today.year) * 10_000 + Int(today.month) * 100 + Int(today.day))
+}
+
+pub fn lucky_dip() -> Source { :post(Random.below(1_000_000)) }
 
 pub fn go_to(next: Source) {
   match next {
     :album(number) => router.push("?envelope={number}")
+    :post(seed) => router.push("?post={seed}")
   }
 }
 

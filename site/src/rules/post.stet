@@ -2,6 +2,7 @@
 import random { Rng }
 import ./envelope { Envelope }
 import ./grid { Rect }
+import ./letter { Letter }
 import ./puzzle { Puzzle }
 import ./search { Find, explore }
 import ./stamp { Design, Stamp }
@@ -13,8 +14,31 @@ const least_par = 3
 // This keeps the wait for a new envelope to a fraction of a second.
 const search_budget = 600
 
+const names: List<Text> = [
+  "Aunt Winifred", "Col. Mustard-Pott", "Rev. Septimus Gale", "Miss Clara Voss", "Dr. Anil Rao",
+  "Mme. Zélie Brun", "Old Tom Puddle",
+]
+
+const places: List<Text> = [
+  "The Mill, Much Soaking",
+  "3 Quai des Brumes, Brest",
+  "Monsoon Villa, Kochi",
+  "Weir Cottage, Dripsey",
+  "Regnveien 11, Bergen",
+]
+
+pub fn letter_for(seed: Int) -> Letter {
+  name = names[seed.floor_mod(names.size)]
+  Letter {
+    title: "For {name}",
+    note: "This one isn't in the album. Send a friend the page's link, and they'll get it too.",
+    address: (name, places[seed.floor_mod(places.size)]),
+    puzzle: deliver(seed),
+  }
+}
+
 // The same seed always gives the same puzzle, so that a link to one can be shared.
-pub fn deliver(seed: Int) -> Puzzle {
+fn deliver(seed: Int) -> Puzzle {
   var rng = random.new(seed)
   loop {
     start = random_envelope(edit rng)

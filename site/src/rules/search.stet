@@ -11,7 +11,7 @@ pub fn explore(start: Envelope, max_dips: Int, budget: Int = Int.max_value()) ->
   all_dips = start.all_dips()
   var queue: List<Find> = [Find { envelope: start, dips: [] }], done = 0
   var seen = Set<(List<Stamp>, Int)>()
-  seen.add((start.stamps, start.wettings))
+  seen.add((copy start.stamps, start.wettings))
   while done < min(queue.size, budget) and queue[done].dips.size < max_dips {
     for dip in all_dips {
       envelope = queue[done].envelope.dipped(dip)

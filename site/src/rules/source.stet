@@ -1,27 +1,28 @@
 import ./album
 import ./letter { Letter }
+import ./post
 
 pub type Number = Int where 1 <= it <= album.letters.size
 
 // Where a letter comes from. The page's address has this, so any letter can be linked to.
-pub type Source = album(Number)
+pub type Source = album(Number) | post(seed: Int)
 
 pub fn Source.numbered(number: Int) -> Source? { :album(try Number.of(number)) }
 
 pub fn Source.letter(self) -> Letter {
   match self {
     :album(number) => album.letters[number - 1]
+    :post(seed) => post.letter_for(seed)
   }
 }
 
 pub fn Source.heading(self) -> Text {
   match self {
     :album(number) => "Envelope {number} of {album.letters.size}"
+    :post(seed) => "From the post, no. {seed}"
   }
 }
 
 pub fn Source.next(self) -> Source? {
-  match self {
-    :album(number) => Source.numbered(number + 1)
-  }
+  if self is :album(number) { Source.numbered(number + 1) } else { none }
 }

@@ -21,6 +21,10 @@ pub view AlbumIndex(on.close) {
         <Icon name={icons.x}/>
       </button>
     </header>
+    <div class="row">
+      <button on.click={choose(game.todays_post())}><Icon name={icons.mail}/>"Today's post"</button>
+      <button on.click={choose(game.lucky_dip())}><Icon name={icons.dices}/>"Lucky dip"</button>
+    </div>
     <ol class="pages">
       for number in 1..=album.letters.size {
         <li><Thumbnail number={number} on.choose={choose(:album(number))}/></li>

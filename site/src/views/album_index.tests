@@ -1,5 +1,5 @@
 import test_tabs { BrowserTab, css, wait }
-import ../helpers { balloon_gold, dip, is_near, open_game, tally_of, title_of }
+import ../helpers { balloon_gold, dip, is_near, open_game, stamps_of, tally_of, title_of }
 import ../rules/album
 
 with test_tabs
@@ -47,4 +47,28 @@ test "the whole album can be played through, for every star" {
 
   tab.click("Album")
   expect tab.texts(css("#stars")) == ["72 of 72 stars"]
+}
+
+test "today's post goes by the date, and its link gives a friend the same envelope" {
+  tab = open_game()
+  tab.click("Album")
+  tab.click("Today's post")
+  expect tab.address() == "/?post=20270301"
+  friend = open_game(address: tab.address())
+  expect stamps_of(friend) == stamps_of(tab) and title_of(friend).starts_with("For ")
+}
+
+test "a lucky dip can be solved, and leads to another without touching the album" {
+  tab = open_game(address: "/?post=3")
+  first = stamps_of(tab)
+  for _ in 0..(tally_of(tab)[1].to_int() else 0) {
+    tab.press("h")
+    tab.press("enter")
+  }
+
+  tab.press("escape")
+  tab.click("Lucky dip")
+  expect stamps_of(tab) != first and tally_of(tab)[0] == "0"
+  tab.click("Album")
+  expect tab.texts(css("#stars")) == ["0 of 72 stars"]
 }

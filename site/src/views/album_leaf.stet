@@ -11,7 +11,7 @@ pub view AlbumLeaf() {
     </hgroup>
     <figure>
       <Picture
-        key={game.letter.title}
+        key={game.source.heading()}
         puzzle={game.letter.puzzle}
         width={700}
         role="img"

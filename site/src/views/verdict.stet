@@ -29,6 +29,10 @@ view Delivered() {
         <button class="primary" autofocus on.click={game.go_to(next)}>
           "Next envelope"<Icon name={icons.arrow_right}/>
         </button>
+      } else {
+        <button class="primary" autofocus on.click={game.go_to(game.lucky_dip())}>
+          "Lucky dip"<Icon name={icons.dices}/>
+        </button>
       }
     </div>
   </section>

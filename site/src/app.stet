@@ -2,6 +2,7 @@
 import icons { Icon }
 import widgets/tooltips
 import ./keys
+import ./sound
 import ./views/album_index { AlbumIndex }
 import ./views/album_leaf { AlbumLeaf }
 import ./views/controls { Controls }
@@ -11,6 +12,7 @@ import ./views/stage { Stage }
 type Overlay = album | help
 
 var overlay: Overlay? = none
+live sound_label = if sound.is_on { "Mute" } else { "Unmute" }
 
 view Page() {
   <div class="study dark" on.keydown={keys.press(event)}>
@@ -26,6 +28,14 @@ view Page() {
         on.click={@overlay = :help}
       >
         <Icon name={icons.circle_question_mark}/>
+      </button>
+      <button
+        class="ghost icon"
+        aria-label={@sound_label}
+        data-tip={@sound_label}
+        on.click={sound.toggle()}
+      >
+        <Icon name={if sound.is_on { icons.volume_2 } else { icons.volume_x }}/>
       </button>
     </header>
     <AlbumLeaf/>

@@ -17,3 +17,11 @@ test "the first envelope has its stamp at the bottom, and its picture has it at 
   expect is_near(tab.color_at(picture, 1.27 * square, 1.7 * square), balloon_gold)
   expect is_near(tab.color_at(picture, 1.27 * square, 3.7 * square), 0x2a2523)
 }
+
+test "the sound stays off once it has been muted" {
+  tab = open_game()
+  tab.click("Mute")
+  tab.reload()
+  tab.click("Unmute")
+  expect tab.is_enabled("Mute")
+}

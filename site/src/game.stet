@@ -7,6 +7,7 @@ import ./playback
 import ./rules/attempt { Attempt, Hint }
 import ./rules/grid { Dip, Edge }
 import ./rules/source { Source }
+import ./sound
 import ./stage/plunge { Plunge }
 
 // This is fixed when the page opens, so that finishing an envelope doesn't whisk it away.
@@ -75,6 +76,7 @@ pub fn dip() {
   @attempt.dip(aimed)
   aim_at(none)
   playback.show(plunge)
+  sound.accompany(plunge, @attempt.outcome(), not playback.prefers_stillness())
   if @attempt.outcome() == :matched and @source is :album(number) {
     collection.record(number, @attempt.dip_count())
   }

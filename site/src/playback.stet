@@ -1,4 +1,5 @@
 // The dip that's being shown, if there is one.
+import ./sound
 import ./stage/plunge { Plunge }
 
 pub var showing: Plunge? = none
@@ -22,6 +23,7 @@ pub action show(plunge: Plunge) {
 }
 
 pub fn cut_short() {
+  if show.running { sound.hush() }
   show.stop()
   @showing = none
 }

@@ -14,6 +14,10 @@
 }
 
 body { background: var(--night) }
+p, dl { margin: 0 }
+
+/* Quick taps on an edge's button mustn't zoom the page. */
+button { touch-action: manipulation }
 
 /* The frame: the basin on the left, and the album's open leaf on the right. */
 
@@ -50,6 +54,9 @@ main { grid-area: main; display: grid; grid-template: minmax(0, 1fr) auto / minm
 #status.risky { color: #ffb3a3 }
 .buttons { display: flex; flex-wrap: wrap; justify-content: center; gap: 6px 24px }
 .group { display: flex; align-items: center; gap: 4px }
+.segmented { background: #24403a }
+.segmented button { color: var(--cream) }
+.segmented button[aria-pressed="true"] { background: #8fe0f2; color: #0b3a50 }
 #dip { width: 6.4rem; margin-left: 4px; padding-inline: 0 }
 
 /* The open leaf. */
@@ -81,14 +88,33 @@ main { grid-area: main; display: grid; grid-template: minmax(0, 1fr) auto / minm
 
 /* Dialogs are more leaves of the album. */
 
-dialog { background: var(--cream); color: #2f251b }
+dialog { background: var(--cream); color: #2f251b; --border: #b8954f66 }
+dialog > * + * { margin-top: 12px }
 dialog > header { display: flex; align-items: center; gap: 12px }
 dialog h2 { margin: 0 auto 0 0; font-size: 1.6rem; font-weight: 400 }
 
-@media (max-width: 820px) {
+/* A phone on its side. */
+@media (max-height: 540px) and (orientation: landscape) {
+  :root { --font-size: 14px }
+  .study { grid-template: "main header" auto "main leaf" minmax(0, 1fr) / minmax(0, 1fr) 230px; min-height: 320px }
+  .study > header { justify-content: end; padding: 2px 8px }
+  h1, .leaf figcaption { display: none }
+  .leaf { gap: 6px; padding: 8px 12px; outline: 0 }
+  .leaf h2, .tally dd { font-size: 1.15rem }
+  .leaf figure { width: 70%; margin: auto }
+  .tally { padding: 2px 0 }
+  .note, #status { font-size: 0.85rem; line-height: 1.2 }
+  .controls { gap: 0; padding: 0 4px 4px }
+  .buttons { gap: 2px 6px }
+}
+
+/* A phone or a tablet that's upright. */
+@media (max-width: 900px) and (orientation: portrait) {
   .study { grid-template: "header" auto "leaf" auto "main" 1fr / minmax(0, 1fr); height: auto; min-height: 100dvh }
   .study > header { padding: 2px 4px 2px 12px; gap: 0 }
-  h1 { font-size: 1.15rem }
+  h1 { font-size: 1.15rem; line-height: 1 }
+  .buttons button { font-size: min(1.05rem, 4.1vw) }
+  .buttons .ghost, .segmented button { padding-inline: 2.2vw }
   .stage { min-height: min(92vw, 60dvh) }
 
   .leaf { grid-template-columns: min(38%, 200px) 1fr; gap: 4px 12px; padding: 8px 12px; background: var(--cream); outline: 0; text-align: start }

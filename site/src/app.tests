@@ -1,5 +1,5 @@
 import test_tabs { css }
-import ./helpers { balloon_gold, bare_paper, canvas, color_on_envelope, is_near, open_game }
+import ./helpers { aim, balloon_gold, bare_paper, canvas, color_on_envelope, is_near, open_game }
 
 with test_tabs
 
@@ -24,4 +24,20 @@ test "the sound stays off once it has been muted" {
   tab.reload()
   tab.click("Unmute")
   expect tab.is_enabled("Mute")
+}
+
+test "the envelope and its controls fit a phone, and aiming doesn't move them" {
+  (width, height) = each((360, 740), (390, 844), (844, 390))
+  tab = open_game(address: "/?envelope=24")
+  tab.resize(width, height)
+  before = tab.bounding_box(canvas())
+  aim(tab, "Top", 5)
+  controls = tab.bounding_box(css(".controls"))
+  expect tab.bounding_box(canvas()) == before and controls.y + controls.height <= F64(height) + 1.0
+  expect not tab.overflows_horizontally(css("html"))
+}
+
+test "nothing that's pressed at random breaks the page" {
+  set_time_limit(120s)
+  open_game(address: "/?envelope=11").run_random_steps(40)
 }

@@ -13,6 +13,7 @@ pub const commands: List<Command<Action>> = [
   Command { id: Action.pull_from(:left), label: "Pull the water right", keys: "right" },
   Command { id: Action.cancel, label: "Cancel or skip", keys: "escape" },
   Command { id: Action.undo, label: "Undo", keys: "z" },
+  Command { id: Action.undo, label: "Undo", keys: "mod+z" },
   Command { id: Action.redo, label: "Redo", keys: "y" },
   Command { id: Action.reset, label: "Reset", keys: "r" },
   Command { id: Action.hint, label: "Hint", keys: "h" },

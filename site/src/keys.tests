@@ -13,7 +13,7 @@ test "an envelope can be played with the keys alone" {
   expect status_of(tab) == "Left edge, 1 deep. Lighthouse will float."
   press_each(tab, "enter up up up space")
   expect status_of(tab) == "That's the picture, in 2 dips."
-  for (name, dips) in [("z", "1"), ("y", "2"), ("r", "0")] {
+  for (name, dips) in [("z", "1"), ("y", "2"), ("ctrl+z", "1"), ("r", "0")] {
     tab.press(name)
     expect tally_of(tab)[0] == dips
   }

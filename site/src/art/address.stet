@@ -1,6 +1,6 @@
 // Draws the handwritten address, which bleeds a little more each time that it's wetted.
 import browser
-import ./drawing { Area, Pen, fill, layer, scatter, set_shadow, stroke }
+import ./drawing { Area, Pen, disc, fill, layer, scatter, set_shadow, stroke }
 
 const handwriting = `"Segoe Script", "Bradley Hand", "Dancing Script", "Liberation Serif", cursive`
 const blue_ink = "#23367d"
@@ -15,7 +15,7 @@ pub fn draw_address(pen: Pen, lines: (Text, Text), area: Area, wettings: F64, in
   stroke(pen, label, "#b2483a99", 1.5)
   layer(pen, () => {
     pen.translate(x, y)
-    draw_runs(pen, area.width - 60.0, wear, ruin)
+    if wear > 0.0 { draw_runs(pen, area.width - 70.0, wear, ruin) }
     set_shadow(pen, blue_ink, 9.0 * wear, 4.0 * wear)
     pen.global_alpha = (1.0 - 0.4 * wear) * (1.0 - 0.93 * ruin)
     pen.rotate(-0.02)
@@ -34,14 +34,19 @@ fn write_by_hand(pen: Pen, line: Str, y: F64, size: Int, max_width: F64) {
   pen.fill_text(line, 0, y, max_width)
 }
 
+// Each run is a soft blot with a thin trickle under it.
 fn draw_runs(pen: Pen, width: F64, wear: F64, ruin: F64) {
-  for n in 0..36 {
-    (x, y) = ((scatter(n + 300) - 0.5) * width, scatter(n + 340) * 36.0 - 26.0)
-    run = Path2D()
-    run.move_to(x, y)
-    run.line_to(x, y + scatter(n + 380) * (26.0 * wear + 40.0 * ruin))
-    pen.global_alpha = 0.16 * wear + 0.08 * ruin
-    stroke(pen, run, "#3a52b4", 3.0 + scatter(n + 420) * (8.0 * wear + 26.0 * ruin))
+  pen.global_alpha = 0.16 * wear + 0.4 * ruin
+  for n in 0..24 {
+    (x, y) = ((F64(n) / 23.0 - 0.5) * width, scatter(n + 340) * 34.0 - 24.0)
+    radius = 12.0 + scatter(n + 420) * 10.0 + 14.0 * ruin
+    blot = pen.create_radial_gradient(x, y, 0, x, y, radius)
+    blot.add_color_stop(0, "#31489f")
+    blot.add_color_stop(1, "#31489f00")
+    pen.fill_style = blot
+    pen.fill(disc(x, y, radius))
+    length = scatter(n + 380).powi(2) * (24.0 * wear + 70.0 * ruin)
+    stroke(pen, Path2D("M{x} {y}q3 {length / 2.0} 0 {length}"), "#31489f90", 1.5 + 2.0 * scatter(n))
   }
 }
 

@@ -3,6 +3,7 @@ import browser
 import ../rules/grid { Rect }
 import ../rules/puzzle { Puzzle }
 import ./drawing { Area, Pen, fill, serif, square, stroke, write }
+import ./engravings { color_of }
 import ./stamps { draw_stamp }
 
 // Without `has_stamps`, the page has only the empty spaces where they will go.
@@ -25,7 +26,9 @@ pub fn paint_picture(canvas: HTMLCanvasElement, puzzle: Puzzle, has_stamps: Bool
     if has_stamps {
       draw_stamp(pen, stamp.design, Area(stamp.place))
     } else {
-      stroke(pen, Area(stamp.place).inset(10.0).path(), "#a89c8c", 5.0)
+      space = Area(stamp.place).inset(10.0).path()
+      fill(pen, space, "{color_of(stamp.design)}80")
+      stroke(pen, space, "#a89c8c", 4.0)
     }
   }
 }

@@ -10,7 +10,7 @@ import ./drawing { Area, Pen, disc, fill, layer, scatter, serif, set_shadow, str
 import ./stamps { draw_number, draw_stamp }
 
 // The striped border lies outside the squares.
-pub const border = 16.0
+const border = 16.0
 
 pub fn draw_cover(pen: Pen, letter: Letter, pose: Pose) {
   envelope = letter.puzzle.route.start()

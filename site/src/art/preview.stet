@@ -6,7 +6,7 @@ import ../rules/grid { Dip, Edge, Rect }
 import ../stage/pose { turn_for }
 import ../stage/pull { drop_position }
 import ./address { drop_at }
-import ./drawing { Area, Pen, fill, layer, serif, set_shadow, square, stroke, write }
+import ./drawing { Area, Pen, disc, fill, layer, serif, set_shadow, square, stroke, write }
 import ./stamps { draw_stamp }
 
 // A faint stamp shows where each one that floats will come to rest.
@@ -51,7 +51,8 @@ pub fn draw_drops(pen: Pen, sheet: Rect, aim: Dip?, seconds: F64) {
 }
 
 fn draw_drop(pen: Pen, has_arrow: Bool) {
-  drop = drop_at(0.0, -8.4, 21.0)
+  // On the waterline it has no point, which would hide a stamp.
+  drop = if has_arrow { drop_at(0.0, -8.4, 21.0) } else { disc(0.0, 0.0, 21.0) }
   layer(pen, () => {
     set_shadow(pen, "#00141e99", 8.0, 3.0)
     fill(pen, drop, "#8fe0f2")

@@ -183,7 +183,7 @@ pub const letters: List<Letter> = [
     ),
   },
   Letter {
-    title: "Harbor Dues",
+    title: "Harbour Dues",
     note: "A final demand, beautifully franked.",
     address: ("The Harbourmaster", "Custom House, Falmouth"),
     puzzle: read_puzzle(
@@ -320,7 +320,7 @@ pub const letters: List<Letter> = [
   },
   Letter {
     title: "Diplomatic Bag",
-    note: "Nothing in it moves until it has been asked at least twice.",
+    note: "Hardly anything in it will move until it has been asked twice.",
     address: ("His Excellency", "The Legation, Lisboa"),
     puzzle: read_puzzle(
       """

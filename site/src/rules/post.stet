@@ -1,7 +1,7 @@
 // Makes up new puzzles, for when the album isn't enough.
 import random { Rng }
 import ./envelope { Envelope }
-import ./grid { Rect }
+import ./grid { Edge, Rect }
 import ./letter { Letter }
 import ./puzzle { Puzzle }
 import ./search { Find, explore }
@@ -12,14 +12,14 @@ const stamp_count = 5
 const least_par = 3
 
 // This keeps the wait for a new envelope to a fraction of a second.
-const search_budget = 600
+const search_budget = 1000
 
 const names: List<Text> = [
   "Aunt Winifred", "Col. Mustard-Pott", "Rev. Septimus Gale", "Miss Clara Voss", "Dr. Anil Rao",
   "Mme. Zélie Brun", "Old Tom Puddle",
 ]
 
-const places: List<Text> = [
+const houses: List<Text> = [
   "The Mill, Much Soaking",
   "3 Quai des Brumes, Brest",
   "Monsoon Villa, Kochi",
@@ -32,7 +32,7 @@ pub fn letter_for(seed: Int) -> Letter {
   Letter {
     title: "For {name}",
     note: "This one isn't in the album. Send a friend the page's link, and they'll get it too.",
-    address: (name, places[seed.floor_mod(places.size)]),
+    address: (name, houses[seed.floor_mod(houses.size)]),
     puzzle: deliver(seed),
   }
 }
@@ -45,18 +45,23 @@ fn deliver(seed: Int) -> Puzzle {
     var finds = explore(start, 6, budget: search_budget)
     finds.retain(find => find.dips.size >= least_par and find.envelope.is_readable())
     rng.shuffle(edit finds)
-    best = finds.max_by(find => (find.dips.size, count_moved(start, find))) else continue
+    best = finds.max_by(find => (find.dips.size, appeal(start, find.envelope))) else continue
     return Puzzle.of(start, best.dips) else panic("the search took an unfair route")
   }
 }
 
-fn count_moved(start: Envelope, find: Find) -> Int {
-  var moved = 0
-  for i, stamp in start.stamps {
-    if find.envelope.stamps[i].place != stamp.place { moved += 1 }
+// A good picture moves every stamp, and sets them side by side as an album would.
+fn appeal(start: Envelope, end: Envelope) -> Int {
+  var points = 0
+  places = end.places()
+  for i, place in places {
+    if place != start.stamps[i].place { points += 4 }
+    for edge in Edge.all {
+      points += places.count(other => place.is_just_under(other, edge))
+    }
   }
 
-  moved
+  points
 }
 
 fn random_envelope(edit rng: Rng) -> Envelope {

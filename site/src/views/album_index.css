@@ -1,4 +1,5 @@
 .album { width: 1120px; max-width: calc(100vw - 20px) }
+.row button { border: 1px solid var(--gilt); background: #fffaee }
 
 .pages {
   display: grid;
@@ -11,7 +12,7 @@
 
 .pages li { margin: 0 }
 .pages button { display: grid; gap: 0; width: 100%; padding: 6px; border-radius: 4px; font-size: 0.95rem; line-height: 1.25; text-align: center }
-.pages button:hover { background: #b8954f33 }
+.row button:hover, .pages button:hover { background: #b8954f33 }
 .pages button[aria-current] { box-shadow: inset 0 0 0 2px var(--gilt) }
 .pages small, #stars { color: var(--sepia) }
 .pages .stars { color: #96660a; letter-spacing: 0.15em }

@@ -3,3 +3,4 @@
 .help ul { padding: 0; list-style: none }
 .help li { margin-block: 0.35em }
 .help b { color: var(--red-ink) }
+.help :global(.shortcuts) { display: grid; grid-template-columns: repeat(auto-fit, minmax(230px, 1fr)); gap: 0 32px }

@@ -32,7 +32,7 @@ test "choosing another envelope opens it, and choosing the open one keeps its di
   expect tally_of(tab)[0] == "1"
   tab.click("Album")
   tab.click(css(".pages li:nth-child(21) button"))
-  expect title_of(tab) == "Invisible Ink" and tally_of(tab) == ["0", "6", "0 of 0"]
+  expect title_of(tab) == "Invisible Ink" and tally_of(tab) == ["0", "6", "0"]
 }
 
 test "the whole album can be played through, for every star" {

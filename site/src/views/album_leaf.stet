@@ -31,7 +31,10 @@ view Tally() {
     <div><dt>"Dips"</dt><dd>{game.attempt.dip_count()}</dd></div>
     <div><dt>"Par"</dt><dd>{game.attempt.puzzle.par()}</dd></div>
     <div class.spent={envelope.wettings >= envelope.ink}>
-      <dt>"Address wet"</dt><dd>"{envelope.wettings} of {envelope.ink}"</dd>
+      <dt>"Wettings left"</dt>
+      <dd>
+        if envelope.has_run() { "Too wet" } else { {envelope.ink - envelope.wettings} }
+      </dd>
     </div>
   </dl>
 }

@@ -12,10 +12,10 @@ test "the buttons aim a dip, and nothing changes until it's made" {
   aim(tab, "Top", 4)
   expect status_of(tab)
     == "Top edge, 4 deep. Whale will float. Engine will soften. The address will get wet."
-  expect stamps_of(tab) == at_first and tally_of(tab) == ["0", "2", "0 of 1"]
+  expect stamps_of(tab) == at_first and tally_of(tab) == ["0", "2", "1"]
   tab.click("Dip 4 deep")
   expect stamps_of(tab) == "Whale at column 4, row 4, needs 1. Engine at column 1, row 4, needs 1."
-  expect status_of(tab) == "1 of 2 stamps in place." and tally_of(tab) == ["1", "2", "1 of 1"]
+  expect status_of(tab) == "1 of 2 stamps in place." and tally_of(tab) == ["1", "2", "0"]
   dip(tab, "Left", 1)
   expect status_of(tab) == "That's the picture, in 2 dips." and tab.is_disabled("Left")
 }
@@ -41,9 +41,9 @@ test "one wetting too many stops the game until it's undone" {
   dip(tab, "Right", 2)
   dip(tab, "Right", 2)
   expect status_of(tab) == "The ink has run, and the address can't be read."
-  expect tally_of(tab) == ["2", "2", "2 of 1"] and tab.is_disabled("Top")
+  expect tally_of(tab) == ["2", "2", "Too wet"] and tab.is_disabled("Top")
   tab.click("Undo")
-  expect tally_of(tab) == ["1", "2", "1 of 1"] and tab.is_enabled("Top")
+  expect tally_of(tab) == ["1", "2", "0"] and tab.is_enabled("Top")
 }
 
 test "Reset takes back every dip, and Redo makes them again until there's a new one" {

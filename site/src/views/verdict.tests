@@ -15,7 +15,7 @@ test "the verdict waits for the dip to end, and leads on to a fresh envelope" {
   expect verdict_of(tab) == ["★★★", "It can't be done in fewer dips."]
   tab.press("enter")
   expect title_of(tab) == "Any Side Up" and tab.address() == "/?envelope=2"
-  expect tally_of(tab) == ["0", "2", "0 of 1"] and tab.is_disabled("Undo")
+  expect tally_of(tab) == ["0", "2", "1"] and tab.is_disabled("Undo")
   tab.back()
   expect title_of(tab) == "First Flight"
 }
@@ -33,7 +33,7 @@ test "a washed-out address is returned to sender, and earns nothing" {
   dip(tab, "Bottom", 3)
   expect verdict_of(tab) == ["Return to", "That was one wetting too many."]
   tab.click("Take it back")
-  expect tally_of(tab) == ["1", "1", "1 of 1"]
+  expect tally_of(tab) == ["1", "1", "0"]
   tab.reload()
   expect title_of(tab) == "First Flight"
 }

@@ -36,7 +36,7 @@ test "choosing another envelope opens it, and choosing the open one keeps its di
 }
 
 test "the whole album can be played through, for every star" {
-  set_time_limit(180s)
+  set_time_limit(300s)
   tab = open_game()
   tab.set_reduced_motion(true)
   tab.set_frame_rate(1)

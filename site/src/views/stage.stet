@@ -8,6 +8,7 @@ import ../stage/pose { Pose }
 import ../words
 import ./verdict { Verdict }
 
+// A tap on the canvas can bring up the verdict, so the browser mustn't follow it with a click.
 pub view Stage() {
   <div class="stage">
     <canvas
@@ -23,6 +24,7 @@ pub view Stage() {
       on.pointermove={pointer.move(event)}
       on.pointerup={pointer.release(event)}
       on.pointercancel={pointer.cancel()}
+      on.touchend={event.prevent_default()}
     ></canvas>
     if playback.showing is none { <Verdict/> }
   </div>

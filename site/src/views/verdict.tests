@@ -1,5 +1,5 @@
 import test_tabs { BrowserTab, css, wait }
-import ../helpers { dip, open_game, tally_of, title_of }
+import ../helpers { canvas, dip, open_game, tally_of, title_of }
 
 with test_tabs
 
@@ -43,4 +43,17 @@ test "a finish is saved at once, and the next visit starts after it" {
   dip(tab, "Bottom", 2)
   tab.reload()
   expect title_of(tab) == "Any Side Up"
+}
+
+test "a tap that skips the dip doesn't press the button that appears under it" {
+  tab = open_game()
+  dip(tab, "Bottom", 2)
+  wait(4s)
+  (button, stage) = (tab.bounding_box("Next envelope"), tab.bounding_box(canvas()))
+  tab.click("Undo")
+  dip(tab, "Bottom", 2)
+  tab.finger_down(canvas(), button.x + 40.0 - stage.x, button.y + 25.0 - stage.y)
+  wait(200ms)
+  tab.finger_up()
+  expect title_of(tab) == "First Flight" and tab.is_visible("Next envelope")
 }

@@ -1,0 +1,51 @@
+// These read back the parts of the drawing that a player relies on.
+import test_tabs { BrowserTab }
+import ../helpers { aim, bare_paper, color_on_envelope, dip, is_near, open_game }
+
+with test_tabs
+
+// Envelope 4 has a blue Whale above its address, and a green Engine in its bottom left corner.
+fn open_fourth() -> BrowserTab {
+  tab = open_game(address: "/?envelope=4")
+  tab.set_reduced_motion(true)
+  tab.resize(1280, 800, pixel_ratio: 2.0)
+  tab
+}
+
+fn shows(tab: BrowserTab, at: (F64, F64), rgb: Int) -> Bool {
+  is_near(color_on_envelope(tab, at.0, at.1), rgb)
+}
+
+test "each mount is tinted with its own stamp's color" {
+  tab = open_fourth()
+  expect shows(tab, (2.7, 3.25), 0xcfc9a0) and shows(tab, (4.8, 3.25), 0xcfcdb5)
+  expect not shows(tab, (4.8, 3.25), bare_paper) and shows(tab, (5.2, 3.25), bare_paper)
+}
+
+test "a faint stamp shows where one will land" {
+  tab = open_fourth()
+  expect shows(tab, (3.2, 0.25), bare_paper)
+  aim(tab, "Bottom", 3)
+  expect shows(tab, (3.2, 0.25), 0x8fb1c2)
+}
+
+test "a dip uses up part of a stamp's ring and a drop of ink, and ticks a stamp that's in place" {
+  tab = open_fourth()
+  ring = (1.655, 3.2)
+  drop = (3.5, 2.84)
+  tick = (3.12, 3.1)
+  expect shows(tab, ring, 0x2c6b3a) and shows(tab, drop, 0x23367d)
+  expect not shows(tab, (3.12, 1.1), 0x237a45)
+  dip(tab, "Top", 4)
+  expect not shows(tab, ring, 0x2c6b3a) and not shows(tab, drop, 0x23367d)
+  expect shows(tab, tick, 0x237a45)
+}
+
+test "the address is edged in amber for a wetting that it can take, and in red for one too many" {
+  tab = open_fourth()
+  aim(tab, "Right", 2)
+  expect shows(tab, (2.05, 2.5), 0xe08a12)
+  tab.click("Dip 2 deep")
+  aim(tab, "Right", 2)
+  expect shows(tab, (2.05, 2.5), 0xd0281c)
+}

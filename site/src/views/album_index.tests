@@ -36,10 +36,13 @@ test "choosing another envelope opens it, and choosing the open one keeps its di
 }
 
 test "the whole album can be played through, for every star" {
-  set_time_limit(300s)
+  set_time_limit(600s)
   tab = open_game()
   tab.set_reduced_motion(true)
+
+  // Painting takes most of this test's time, so it has few frames and a small window.
   tab.set_frame_rate(1)
+  tab.resize(700, 400)
   for i, letter in album.letters {
     if i > 0 { tab.click("Next envelope") }
     for step in letter.puzzle.route.dips { dip(tab, step.edge.label, step.depth) }

@@ -1,6 +1,6 @@
 // An envelope, and what one dip does to it.
 import ./floating { Bath, float, have_floated, is_under, went_straight_up }
-import ./grid { Dip, Edge, Rect }
+import ./grid { Dip, Edge, Rect, is_reached }
 import ./stamp { Stamp, are_tidy }
 
 // `ink` is how many wettings the address can take and still be read.
@@ -11,11 +11,22 @@ pub type Envelope {
   pub readonly ink: Int,
   pub readonly wettings: Int,
 }
-  claim are_tidy(@stamps, @sheet)
+  claim @sheet.contains(@address)
+  claim every stamp in @stamps { @sheet.contains(stamp.place) }
+  claim every i, stamp in @stamps {
+    every j, other in @stamps { i == j or not stamp.place.overlaps(other.place) }
+  }
   claim every stamp in @stamps { stamp.soakings_left >= 1 }
 
-// Returns none unless every stamp is stuck on the sheet, clear of the others.
+// Returns none unless the address is on the sheet, and every stamp is stuck on it, clear of the
+// others.
 pub fn Envelope.of(sheet: Rect, stamps: [Stamp], address: Rect, ink: Int) -> Envelope? {
+  claim if result is some(made) {
+    (made.sheet, made.address, made.ink, made.wettings) == (sheet, address, ink, 0)
+      and made.stamps == stamps
+  }
+
+  if not sheet.contains(address) { return none }
   if not are_tidy(stamps, sheet) or stamps.any(stamp => stamp.is_loose()) { return none }
   Envelope { sheet, stamps, address, ink, wettings: 0 }
 }
@@ -31,6 +42,11 @@ pub fn Envelope.is_readable(self) -> Bool {
 
 // Once the ink has run, there's nothing left to play for.
 pub fn Envelope.allows(self, dip: Dip) -> Bool {
+  spec width = @sheet.right - @sheet.left
+  spec height = @sheet.bottom - @sheet.top
+  spec deepest = if dip.edge is :left | :right { width } else { height }
+  claim result == (1 <= dip.depth <= deepest and @wettings <= @ink)
+
   1 <= dip.depth <= @sheet.span(dip.edge) and not @has_run()
 }
 
@@ -58,9 +74,8 @@ pub fn Envelope.drift(self, dip: Dip) -> List<List<Stamp>> {
 
 pub fn Envelope.dipped(self, dip: Dip) -> Envelope {
   require @allows(dip)
-  spec water = @sheet.submerged(dip)
   claim result.sheet == @sheet and result.address == @address and result.ink == @ink
-  claim result.wettings == @wettings + (if @address.overlaps(water) { 1 } else { 0 })
+  claim result.wettings == @wettings + (if is_reached(@address, @sheet, dip) { 1 } else { 0 })
 
   // No stamp is lost, and each keeps its picture, its glue and its shape.
   claim result.stamps.size == @stamps.size
@@ -74,7 +89,7 @@ pub fn Envelope.dipped(self, dip: Dip) -> Envelope {
   // A stamp stays where it is, counting down its soakings, until it's soaked while it displays 1.
   claim every i, was in @stamps {
     now = result.stamps[i]
-    if not was.place.overlaps(water) {
+    if not is_reached(was.place, @sheet, dip) {
       now == was
     } else if was.soakings_left > 1 {
       now.place == was.place and now.soakings_left == was.soakings_left - 1

@@ -49,3 +49,8 @@ test "a dip goes in by at least one square, and no further than the far edge" {
   expect envelope.all_dips().size == 18 and envelope.all_dips().all(dip => envelope.allows(dip))
   expect not envelope.allows(Dip { edge: :top, depth: each(-1, 0, 4) })
 }
+
+test "an address that hangs off the sheet is refused" {
+  expect Envelope.of(Rect(0, 0, 3, 2), [], Rect(1, 1, 2, 1), 1) is not none
+  expect Envelope.of(Rect(0, 0, 3, 2), [], Rect(2, 1, 2, 1), 1) is none
+}

@@ -22,6 +22,22 @@ pub fn Rect.width(self) -> Int { @right - @left }
 
 pub fn Rect.height(self) -> Int { @bottom - @top }
 
+// How many squares lie between the sheet's edge and the nearest side of `place`. This and the next
+// are how claims measure the water, so the code must never use them.
+pub spec fn height_of(place: Rect, sheet: Rect, edge: Edge) -> Int {
+  match edge {
+    :left => place.left - sheet.left
+    :top => place.top - sheet.top
+    :bottom => sheet.bottom - place.bottom
+    :right => sheet.right - place.right
+  }
+}
+
+// A dip of n squares reaches whatever has a square in the n lines nearest to its edge.
+pub spec fn is_reached(place: Rect, sheet: Rect, dip: Dip) -> Bool {
+  height_of(place, sheet, dip.edge) < dip.depth
+}
+
 pub fn Rect.has(self, column: Int, row: Int) -> Bool {
   @left <= column < @right and @top <= row < @bottom
 }
@@ -43,6 +59,8 @@ pub fn Rect.overlaps(self, other: Rect) -> Bool {
 }
 
 pub fn Rect.contains(self, other: Rect) -> Bool {
+  claim result == (@has(other.left, other.top) and @has(other.right - 1, other.bottom - 1))
+
   @left <= other.left and other.right <= @right and @top <= other.top and other.bottom <= @bottom
 }
 
@@ -57,6 +75,9 @@ pub fn Rect.span(self, edge: Edge) -> Int {
 // The part of this rectangle that a dip puts under water.
 pub fn Rect.submerged(self, dip: Dip) -> Rect {
   require dip.depth >= 1
+  claim every place: Rect {
+    if @contains(place) { place.overlaps(result) == is_reached(place, self, dip) }
+  }
 
   match dip.edge {
     :left => Rect { ..self, right: @left + dip.depth }

@@ -1,5 +1,8 @@
 // An envelope, and what one dip does to it.
-import ./floating { Bath, float, have_floated, is_under, went_straight_up }
+import ./floating {
+  Bath, float, have_floated, is_under, looseness_of, places_of, rose_far_enough, rose_no_further,
+  went_straight_up,
+}
 import ./grid { Dip, Edge, Rect, is_reached }
 import ./stamp { Stamp, are_tidy }
 
@@ -59,6 +62,22 @@ pub fn Envelope.all_dips(self) -> List<Dip> {
   dips
 }
 
+// A stamp comes loose in a dip that reaches it while it displays 1.
+spec fn loosened_by(envelope: Envelope, dip: Dip) -> [Bool] {
+  envelope.stamps.map(
+    stamp => is_reached(stamp.place, envelope.sheet, dip) and stamp.soakings_left == 1
+  )
+}
+
+// In these places, the loosened stamps have risen as far as they should, and no further.
+spec fn has_settled(envelope: Envelope, dip: Dip, places: [Rect]) -> Bool {
+  require dip.depth >= 1
+
+  bath = Bath { sheet: envelope.sheet, dip }
+  rose_far_enough(places, loosened_by(envelope, dip), bath)
+    and rose_no_further(places_of(envelope.stamps), places, bath)
+}
+
 // The stamps while they're in the water: first just soaked, and then after each square of rising.
 pub fn Envelope.drift(self, dip: Dip) -> List<List<Stamp>> {
   require @allows(dip)
@@ -68,8 +87,10 @@ pub fn Envelope.drift(self, dip: Dip) -> List<List<Stamp>> {
     are_tidy(frame, @sheet) and have_floated(result[0], frame, dip.edge)
   }
 
+  claim has_settled(self, dip, places_of(result[result.size - 1]))
+
   water = @sheet.submerged(dip)
-  float(@stamps.map(stamp => stamp.soaked(water)), Bath { sheet: @sheet, edge: dip.edge, water })
+  float(@stamps.map(stamp => stamp.soaked(water)), Bath { sheet: @sheet, dip })
 }
 
 pub fn Envelope.dipped(self, dip: Dip) -> Envelope {
@@ -106,6 +127,10 @@ pub fn Envelope.dipped(self, dip: Dip) -> Envelope {
       }
     }
   }
+
+  // Each loose stamp rises until it's caught or clear of the water, and further only if it's
+  // pushed.
+  claim has_settled(self, dip, places_of(result.stamps))
 
   frames = @drift(dip)
   wets_address = @address.overlaps(@sheet.submerged(dip))

@@ -1,8 +1,4 @@
-import ./grid { Dip }
-
 const sheet = Rect(0, 0, 6, 6)
-
-fn bath_for(dip: Dip) -> Bath { Bath { sheet, edge: dip.edge, water: sheet.submerged(dip) } }
 
 fn loose(place: Rect) -> Stamp { Stamp { design: :crown, place, glue: 1, soakings_left: 0 } }
 
@@ -10,7 +6,7 @@ fn stuck(place: Rect) -> Stamp { Stamp(:crown, place, 1) }
 
 // Dips the bottom edge, and gives the top row of each stamp in each frame.
 fn rows(stamps: [Stamp], depth: Int) -> List<List<Int>> {
-  frames = float(stamps, bath_for(Dip { edge: :bottom, depth }))
+  frames = float(stamps, Bath { sheet, dip: Dip { edge: :bottom, depth } })
   frames.map(frame => frame.map(stamp => stamp.place.top))
 }
 
@@ -110,7 +106,7 @@ test "floating agrees with the model" (
   }
 
   dip = Dip { edge, depth }
-  frames = float(stamps, bath_for(dip))
+  frames = float(stamps, Bath { sheet, dip })
   for i, stamp in stamps {
     rise = whole_rise(stamp, stamps, dip)
     expect squares(frames[frames.size - 1][i].place, edge)

@@ -95,6 +95,7 @@ pub fn Envelope.drift(self, dip: Dip) -> List<List<Stamp>> {
 
 pub fn Envelope.dipped(self, dip: Dip) -> Envelope {
   require @allows(dip)
+  claim terminates
   claim result.sheet == @sheet and result.address == @address and result.ink == @ink
   claim result.wettings == @wettings + (if is_reached(@address, @sheet, dip) { 1 } else { 0 })
 

@@ -104,6 +104,11 @@ pub spec fn looseness_of(stamps: [Stamp]) -> [Bool] {
   stamps.map(stamp => stamp.soakings_left == 0)
 }
 
+// How many squares the stamps could rise between them, if nothing were in their way.
+spec fn total_room(stamps: [Stamp], bath: Bath) -> Int {
+  stamps.sum(stamp => room_above(stamp.place, bath))
+}
+
 // Lets the loose stamps rise until nothing more can. Returns each arrangement that they pass
 // through, a square apart, from where they start to where they stop.
 pub fn float(stamps: [Stamp], bath: Bath) -> List<List<Stamp>> {
@@ -118,6 +123,8 @@ pub fn float(stamps: [Stamp], bath: Bath) -> List<List<Stamp>> {
 
   var frames: List<List<Stamp>> = [stamps]
   loop {
+    decreases total_room(frames[frames.size - 1], bath)
+
     next = rise_one_square(frames[frames.size - 1], bath) else return frames
     frames.push(next)
   }
@@ -130,6 +137,7 @@ fn rise_one_square(stamps: [Stamp], bath: Bath) -> List<Stamp>? {
     are_tidy(next, bath.sheet)
       and have_floated(stamps, next, bath.dip.edge)
       and rose_no_further(places_of(stamps), places_of(next), bath)
+      and 0 <= total_room(next, bath) < total_room(stamps, bath)
   } else {
     rose_far_enough(places_of(stamps), looseness_of(stamps), bath)
   }
@@ -213,10 +221,14 @@ fn raft_of(lowest: Int, stamps: [Stamp], bath: Bath) -> List<Int> {
 
   var raft: List<Int> = [lowest], done = 0
   while done < raft.size {
+    invariant raft.all_distinct(member => member)
+    decreases stamps.size - done
     invariant is_caught_with(lowest, raft, stamps, bath)
 
+    proof pigeonhole_in_range(raft, member => member, 0, stamps.size)
     pusher = stamps[raft[done]].place
     for j, other in stamps {
+      invariant raft.all_distinct(member => member)
       invariant is_caught_with(lowest, raft, stamps, bath)
 
       if pusher.is_just_under(other.place, bath.dip.edge) and not raft.has(j) {

@@ -63,7 +63,7 @@ pub fn Envelope.all_dips(self) -> List<Dip> {
 }
 
 // A stamp comes loose in a dip that reaches it while it displays 1.
-spec fn loosened_by(envelope: Envelope, dip: Dip) -> [Bool] {
+pub spec fn loosened_by(envelope: Envelope, dip: Dip) -> [Bool] {
   envelope.stamps.map(
     stamp => is_reached(stamp.place, envelope.sheet, dip) and stamp.soakings_left == 1
   )

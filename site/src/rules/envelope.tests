@@ -1,3 +1,5 @@
+import ./album
+import ./model { Line, Scatter, Side, is_wet, scattered, squares, whole_rise }
 import ./sketch { read_dips, read_envelope }
 
 fn after(dips: Str) -> Envelope {
@@ -53,4 +55,47 @@ test "a dip goes in by at least one square, and no further than the far edge" {
 test "an address that hangs off the sheet is refused" {
   expect Envelope.of(Rect(0, 0, 3, 2), [], Rect(1, 1, 2, 1), 1) is not none
   expect Envelope.of(Rect(0, 0, 3, 2), [], Rect(2, 1, 2, 1), 1) is none
+}
+
+fn expect_as_modeled(before: Envelope, dip: Dip) {
+  (now, bath) = (before.dipped(dip), Bath { sheet: before.sheet, dip })
+  expect now.wettings == before.wettings + (if is_wet(before.address, bath) { 1 } else { 0 })
+  soaked = before.stamps.map(stamp => {
+    if is_wet(stamp.place, bath) {
+      Stamp { ..stamp, soakings_left: stamp.soakings_left - 1 }
+    } else {
+      stamp
+    }
+  })
+
+  for i, stamp in soaked {
+    rise = whole_rise(stamp, soaked, bath)
+    expect squares(now.stamps[i].place, bath)
+      == squares(stamp.place, bath).map(((lane, height)) => (lane, height + rise))
+    expect now.stamps[i].soakings_left
+      == if stamp.soakings_left == 0 { stamp.glue } else { stamp.soakings_left }
+  }
+}
+
+test "a series of dips agrees with the model, on a sheet of any shape" (
+  width: Side,
+  height: Side,
+  tries: Scatter,
+  address: (Line, Line),
+  dips: [(Edge, Line); 6],
+) {
+  sheet = Rect(0, 0, width, height)
+  label = Rect(address.0 % (width - 1), address.1 % height, 2, 1)
+  var envelope = Envelope.of(sheet, scattered(tries, sheet), label, dips.size) else panic("untidy")
+  for (edge, line) in dips {
+    dip = Dip { edge, depth: 1 + line % sheet.span(edge) }
+    expect_as_modeled(envelope, dip)
+    envelope = envelope.dipped(dip)
+  }
+}
+
+test "every dip agrees with the model, at each step of the album's routes" {
+  for envelope in album.letters[each(0..album.letters.size)].puzzle.route.envelopes {
+    for dip in envelope.all_dips() { expect_as_modeled(envelope, dip) }
+  }
 }

@@ -1,5 +1,6 @@
 // One player's try at one puzzle.
 import ./envelope { Envelope }
+import ./floating { places_of }
 import ./grid { Dip }
 import ./puzzle { Puzzle }
 import ./trail { Trail }
@@ -12,25 +13,50 @@ pub type Attempt { pub readonly puzzle: Puzzle, pub readonly trail: Trail }
   claim @trail.start() == @puzzle.route.start()
 
 pub fn Attempt.new(puzzle: Puzzle) -> Attempt {
+  claim result.puzzle == puzzle and result.trail.dips.is_empty()
+
   Attempt { puzzle, trail: Trail(puzzle.route.start()) }
 }
 
-pub fn Attempt.envelope(self) -> read Envelope { @trail.end() }
+pub fn Attempt.envelope(self) -> read Envelope {
+  claim result == @trail.envelopes[@trail.envelopes.size - 1]
 
-pub fn Attempt.dip_count(self) -> Int { @trail.dips.size }
+  @trail.end()
+}
+
+pub fn Attempt.dip_count(self) -> Int {
+  claim result == @trail.envelopes.size - 1
+
+  @trail.dips.size
+}
 
 pub fn Attempt.outcome(self) -> Outcome {
+  spec now = @envelope()
+  spec is_too_wet = now.wettings > @puzzle.route.start().ink
+  spec is_as_pictured = places_of(now.stamps) == places_of(@puzzle.picture())
+  claim (result == :matched) == (is_as_pictured and not is_too_wet)
+  claim (result == :ruined) == is_too_wet
+
   // Nobody wins with an address that can't be read.
-  claim if result == :matched { @envelope().is_readable() }
+  claim if result == :matched { now.is_readable() }
+
+  // Every puzzle can be won.
+  claim if now == @puzzle.route.end() { result == :matched }
 
   if @envelope().has_run() { return :ruined }
   if @envelope().stamps.all(stamp => @puzzle.is_in_place(stamp)) { :matched } else { :open }
 }
 
-pub fn Attempt.allows(self, dip: Dip) -> Bool { @outcome() == :open and @envelope().allows(dip) }
+pub fn Attempt.allows(self, dip: Dip) -> Bool {
+  claim result == (@outcome() == :open and 1 <= dip.depth <= @envelope().sheet.span(dip.edge))
+
+  @outcome() == :open and @envelope().allows(dip)
+}
 
 pub fn Attempt.dip(edit self, dip: Dip) {
   require @allows(dip)
+  claim @envelope() == (old @envelope()).dipped(dip)
+  claim @dip_count() == old @dip_count() + 1 and @puzzle == old @puzzle
 
   @trail.add(dip)
 }
@@ -38,6 +64,11 @@ pub fn Attempt.dip(edit self, dip: Dip) {
 // Gives the collector's next dip, or else how far back the player left the collector's route. It
 // compares envelopes and not dips, since different dips often come to the same thing.
 pub fn Attempt.hint(self) -> Hint? {
+  // There's a hint until the picture is made, and it can always be followed.
+  claim (result is none) == (@outcome() == :matched)
+  claim if result is some(:dip(dip)) { @allows(dip) }
+  claim if result is some(:undo(count)) { 1 <= count <= @dip_count() }
+
   if @outcome() == :matched { return none }
   route = @puzzle.route
   for kept, envelope in reverse @trail.envelopes {

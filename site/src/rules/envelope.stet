@@ -20,18 +20,28 @@ pub type Envelope {
     every j, other in @stamps { i == j or not stamp.place.overlaps(other.place) }
   }
   claim every stamp in @stamps { stamp.soakings_left >= 1 }
+  // A picture names its stamps by design, so twins could swap places and match it under par.
+  claim @stamps.all_distinct(stamp => stamp.design)
 
 // Returns none unless the address is on the sheet, and every stamp is stuck on it, clear of the
-// others.
+// others and of a different design.
 pub fn Envelope.of(sheet: Rect, stamps: [Stamp], address: Rect, ink: Int) -> Envelope? {
   claim if result is some(made) {
     (made.sheet, made.address, made.ink, made.wettings) == (sheet, address, ink, 0)
       and made.stamps == stamps
   }
 
-  if not sheet.contains(address) { return none }
+  has_twins = any i, stamp in stamps { stamps[..i].any(other => other.design == stamp.design) }
+  if has_twins or not sheet.contains(address) { return none }
   if not are_tidy(stamps, sheet) or stamps.any(stamp => stamp.is_loose()) { return none }
   Envelope { sheet, stamps, address, ink, wettings: 0 }
+}
+
+// These are one envelope at two moments, so only what a dip can change may differ.
+pub spec fn is_same_envelope(a: Envelope, b: Envelope) -> Bool {
+  (a.sheet, a.address, a.ink) == (b.sheet, b.address, b.ink)
+    and a.stamps.size == b.stamps.size
+    and every i, stamp in a.stamps { stamp.design == b.stamps[i].design }
 }
 
 pub fn Envelope.places(self) -> List<Rect> { @stamps.map(stamp => stamp.place) }

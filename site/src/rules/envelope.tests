@@ -1,6 +1,7 @@
 import ./album
 import ./model { Line, Scatter, Side, is_wet, scattered, squares, whole_rise }
 import ./sketch { read_dips, read_envelope }
+import ./stamp { Design }
 
 fn after(dips: Str) -> Envelope {
   picture = """
@@ -55,6 +56,15 @@ test "a dip goes in by at least one square, and no further than the far edge" {
 test "an address that hangs off the sheet is refused" {
   expect Envelope.of(Rect(0, 0, 3, 2), [], Rect(1, 1, 2, 1), 1) is not none
   expect Envelope.of(Rect(0, 0, 3, 2), [], Rect(2, 1, 2, 1), 1) is none
+}
+
+test "two stamps of one design are refused" {
+  crown = Stamp(:crown, Rect(0, 0, 1, 1), 1)
+  made = [Design.moon, :crown].map(design => {
+    Envelope.of(Rect(0, 0, 3, 2), [crown, Stamp(design, Rect(1, 0, 1, 1), 1)], Rect(0, 1, 2, 1), 1)
+  })
+
+  expect made[0] is not none and made[1] is none
 }
 
 fn expect_as_modeled(before: Envelope, dip: Dip) {

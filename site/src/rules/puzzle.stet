@@ -22,9 +22,17 @@ pub fn Puzzle.of(start: Envelope, dips: [Dip]) -> Puzzle? {
   if route.end().is_readable() { Puzzle { route } } else { none }
 }
 
-pub fn Puzzle.par(self) -> Int { @route.dips.size }
+pub fn Puzzle.par(self) -> Int {
+  claim result == @route.envelopes.size - 1
 
-pub fn Puzzle.picture(self) -> [Stamp] { @route.end().stamps }
+  @route.dips.size
+}
+
+pub fn Puzzle.picture(self) -> [Stamp] {
+  claim result == @route.envelopes[@route.envelopes.size - 1].stamps
+
+  @route.end().stamps
+}
 
 // Only a stamp's place matters, and not the number that it displays.
 pub fn Puzzle.is_in_place(self, stamp: Stamp) -> Bool {

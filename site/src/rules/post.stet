@@ -37,7 +37,8 @@ pub fn letter_for(seed: Int) -> Letter {
   }
 }
 
-// The same seed always gives the same puzzle, so that a link to one can be shared.
+// The same seed always gives the same puzzle, so that a link to one can be shared. That depends on
+// the catalog's order, the search's order and the constants above, so post.tests pins many links.
 fn deliver(seed: Int) -> Puzzle {
   var rng = random.new(seed)
   loop {

@@ -61,6 +61,30 @@ test "today's post goes by the date, and its link gives a friend the same envelo
   expect stamps_of(friend) == stamps_of(tab) and title_of(friend).starts_with("For ")
 }
 
+// post.tests pins these too, but it doesn't run the page's JavaScript or read a link.
+test "a link that was shared still opens the same envelope and picture" {
+  (seed, stamps, picture) = each(
+    (
+      "-5",
+      "Engine at column 1, row 5, needs 1. Crown at column 7, row 5, needs 2. "
+        + "Butterfly at column 7, row 1, needs 3. Zeppelin at column 2, row 4, needs 1. "
+        + "Balloon at column 1, row 2, needs 2.",
+      "Engine at column 1, row 3. Crown at column 1, row 5. Butterfly at column 2, row 1. "
+        + "Zeppelin at column 2, row 2. Balloon at column 1, row 1.",
+    ),
+    (
+      "9223372036854775807",
+      "Tulip at column 1, row 1, needs 1. Volcano at column 5, row 1, needs 2. "
+        + "Engine at column 3, row 4, needs 3. Pear at column 6, row 5, needs 1. "
+        + "Anchor at column 1, row 5, needs 2.",
+      "Tulip at column 6, row 2. Volcano at column 6, row 1. Engine at column 6, row 4. "
+        + "Pear at column 7, row 3. Anchor at column 1, row 4.",
+    ),
+  )
+  tab = open_game(address: "/?post={seed}")
+  expect stamps_of(tab) == stamps and tab.name_of(css(".leaf canvas")) == picture
+}
+
 test "a lucky dip can be solved, and leads to another without touching the album" {
   tab = open_game(address: "/?post=3")
   first = stamps_of(tab)

@@ -1,10 +1,9 @@
-import ./search { explore }
+import ./model { fewest_dips }
 
 test "no envelope of the album can be done in less than its par" {
   set_time_limit(120s)
   puzzle = letters[each(0..letters.size)].puzzle
-  sooner = explore(puzzle.route.start(), puzzle.par() - 1)
-  expect not sooner.any(find => find.envelope.places() == puzzle.route.end().places())
+  expect fewest_dips(puzzle) == puzzle.par()
 }
 
 test "every stamp of the album is the size that the catalog gives" {

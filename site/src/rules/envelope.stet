@@ -44,7 +44,11 @@ pub spec fn is_same_envelope(a: Envelope, b: Envelope) -> Bool {
     and every i, stamp in a.stamps { stamp.design == b.stamps[i].design }
 }
 
-pub fn Envelope.places(self) -> List<Rect> { @stamps.map(stamp => stamp.place) }
+pub fn Envelope.places(self) -> List<Rect> {
+  claim result == places_of(@stamps)
+
+  @stamps.map(stamp => stamp.place)
+}
 
 pub fn Envelope.has_run(self) -> Bool { @wettings > @ink }
 
@@ -64,6 +68,10 @@ pub fn Envelope.allows(self, dip: Dip) -> Bool {
 }
 
 pub fn Envelope.all_dips(self) -> List<Dip> {
+  claim every dip: Dip {
+    if 1 <= dip.depth <= @sheet.span(dip.edge) { result.has(dip) }
+  }
+
   var dips = List<Dip>()
   for edge in Edge.all {
     for depth in 1..=@sheet.span(edge) { dips.push(Dip { edge, depth }) }

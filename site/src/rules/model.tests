@@ -1,10 +1,13 @@
-// A slow model of floating, which shares no function with the game. It works square by square, and
-// finds each stamp's whole rise without taking any steps.
+// Slow, plain models of floating and of par, to compare the game with.
+import ./envelope { Envelope }
 import ./floating { Bath }
-import ./grid { Rect }
+import ./grid { Dip, Edge, Rect }
+import ./puzzle { Puzzle }
 import ./stamp { Design, Stamp, are_tidy }
 
-// A square is its lane, and its height above the edge that's dipped.
+// The model of floating shares no function with the game. It works square by square, and finds each
+// stamp's whole rise without taking any steps. A square is its lane, and its height above the edge
+// that's dipped.
 pub fn squares(place: Rect, bath: Bath) -> List<(Int, Int)> {
   var found = List<(Int, Int)>()
   for x in place.left..place.right {
@@ -61,6 +64,40 @@ pub fn whole_rise(stamp: Stamp, stamps: [Stamp], bath: Bath) -> Int {
   }
 
   min(lift, headroom(stamp, stamps, bath))
+}
+
+// The fewest dips that make the picture. This makes every dip on every envelope that the dips
+// before could leave, and uses nothing of search.stet, which chooses the post's par.
+pub fn fewest_dips(puzzle: Puzzle) -> Int {
+  picture = puzzle.picture().map(stamp => stamp.place)
+  if puzzle.route.start().stamps.map(stamp => stamp.place) == picture { return 0 }
+  var envelopes = Set<Envelope>()
+  envelopes.add(puzzle.route.start())
+  for count in 1..=puzzle.route.dips.size {
+    var later = Set<Envelope>()
+    for envelope in envelopes {
+      for dip in every_dip(envelope.sheet) {
+        next = envelope.dipped(dip)
+        if next.wettings > next.ink { continue }
+        if next.stamps.map(stamp => stamp.place) == picture { return count }
+        later.add(next)
+      }
+    }
+
+    envelopes = later
+  }
+
+  panic("no route is as short as the collector's")
+}
+
+fn every_dip(sheet: Rect) -> List<Dip> {
+  var dips = List<Dip>()
+  for edge in Edge.all {
+    deepest = if edge is :left | :right { sheet.right } else { sheet.bottom }
+    for depth in 1..=deepest { dips.push(Dip { edge, depth }) }
+  }
+
+  dips
 }
 
 // The rest makes up envelopes to try it on. A sheet's sides vary separately, so most are oblong.

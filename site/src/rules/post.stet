@@ -1,10 +1,11 @@
 // Makes up new puzzles, for when the album isn't enough.
 import random { Rng }
+import ./attempt { Attempt }
 import ./envelope { Envelope }
 import ./grid { Edge, Rect }
 import ./letter { Letter }
 import ./puzzle { Puzzle }
-import ./search { Find, explore }
+import ./search { Find, explore, is_shortest }
 import ./stamp { Design, Stamp }
 
 const sheet = Rect(0, 0, 7, 5)
@@ -28,6 +29,15 @@ const houses: List<Text> = [
 ]
 
 pub fn letter_for(seed: Int) -> Letter {
+  claim result.puzzle.par() >= 3
+
+  // The page says of par that "It can't be done in fewer dips".
+  claim every attempt: Attempt {
+    if attempt.puzzle == result.puzzle and attempt.outcome() == :matched {
+      attempt.dip_count() >= result.puzzle.par()
+    }
+  }
+
   name = names[seed.floor_mod(names.size)]
   Letter {
     title: "For {name}",
@@ -40,6 +50,12 @@ pub fn letter_for(seed: Int) -> Letter {
 // The same seed always gives the same puzzle, so that a link to one can be shared. That depends on
 // the catalog's order, the search's order and the constants above, so post.tests pins many links.
 fn deliver(seed: Int) -> Puzzle {
+  claim result.par() >= least_par
+  claim is_shortest(
+    Find { envelope: result.route.end(), dips: result.route.dips },
+    result.route.start(),
+  )
+
   var rng = random.new(seed)
   loop {
     start = random_envelope(edit rng)

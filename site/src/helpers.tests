@@ -15,12 +15,17 @@ pub fn canvas() -> Text { css("#envelope") }
 // The canvas's description of the stamps, without its first sentence.
 pub fn stamps_of(tab: BrowserTab) -> Text { tab.name_of(canvas()).cut_text(". ").1 else "" }
 
-// Where a point of a 6 by 4 envelope is on the canvas. In a wide window, the canvas shows 7.5
-// squares from top to bottom, and the envelope starts 0.85 of a square down.
-pub fn on_canvas(tab: BrowserTab, column: F64, row: F64) -> (F64, F64) {
+// Where a point of an envelope that's `size` squares is on the canvas. In a wide window, the canvas
+// is 3.5 squares taller than the envelope, which starts 0.85 of a square down.
+pub fn on_canvas(
+  tab: BrowserTab,
+  column: F64,
+  row: F64,
+  size: (F64, F64) = (6.0, 4.0),
+) -> (F64, F64) {
   box = tab.bounding_box(canvas())
-  square = box.height / 7.5
-  (box.width / 2.0 + (column - 3.0) * square, (row + 0.85) * square)
+  square = box.height / (size.1 + 3.5)
+  (box.width / 2.0 + (column - size.0 / 2.0) * square, (row + 0.85) * square)
 }
 
 pub fn color_on_envelope(tab: BrowserTab, column: F64, row: F64) -> TestColor {

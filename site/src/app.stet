@@ -1,13 +1,18 @@
 // A puzzle in which an envelope is dipped in water, to float its stamps into a pictured layout.
 import icons { Icon }
 import widgets/tooltips
+import ./collection
 import ./keys
+import ./rules/scores { Scores }
 import ./sound
 import ./views/album_index { AlbumIndex }
 import ./views/album_leaf { AlbumLeaf }
 import ./views/controls { Controls }
 import ./views/help { Help }
 import ./views/stage { Stage }
+
+// Nothing records a score except the function that requires a win.
+claim never uses Scores.record except [collection.record]
 
 type Overlay = album | help
 

@@ -1,13 +1,19 @@
 // What the player has finished, which the browser keeps between visits.
 import storage
 import ./rules/album
+import ./rules/attempt { Attempt }
 import ./rules/scores { Grade, Scores }
 import ./rules/source { Number, Source }
 
 live scores = storage.slot("scores", Scores {})
 pub live stars = count_stars()
 
-pub fn record(number: Number, dips: Int) { @scores.change(it => it.record(number, dips)) }
+pub fn record(number: Number, attempt: Attempt) {
+  proved require attempt.outcome() == :matched
+
+  dips = attempt.dip_count()
+  @scores.change(it => it.record(number, dips))
+}
 
 pub fn grade_of(number: Number) -> Grade? {
   Grade(try @scores.value.fewest_dips.get(number), album.letters[number - 1].puzzle.par())

@@ -78,7 +78,7 @@ pub fn dip() {
   playback.show(plunge)
   sound.accompany(plunge, @attempt.outcome(), not playback.prefers_stillness())
   if @attempt.outcome() == :matched and @source is :album(number) {
-    collection.record(number, @attempt.dip_count())
+    collection.record(number, @attempt)
   }
 }
 

@@ -8,6 +8,8 @@ pub table Grade | label: Str | stars: Int {
 }
 
 pub fn Grade.new(dips: Int, par: Int) -> Grade {
+  claim (result.stars == 3) == (dips <= par) and (result.stars == 1) == (dips - par > 2)
+
   if dips <= par { :superb } else if dips <= par + 2 { :fine } else { :fair }
 }
 
@@ -23,6 +25,11 @@ pub fn Scores.record(edit self, number: Int, dips: Int) {
   // Playing again never loses a score, or makes one worse.
   claim every finished, best in old @fewest_dips {
     @fewest_dips.get(finished) is some(now) and now <= best
+  }
+
+  // No other envelope gains a score.
+  claim every other, best in @fewest_dips {
+    other == number or (old @fewest_dips).get(other) == best
   }
 
   @fewest_dips[number] = min(dips, @fewest_dips.get(number) else dips)

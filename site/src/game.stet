@@ -17,13 +17,21 @@ live wanted = read_address() else @default_source
 pub var source = @wanted
 pub var letter = @source.letter()
 pub var attempt = Attempt(@letter.puzzle)
-pub var history = History<Attempt>.new()
+pub var history = empty_history()
 
 // The dip that the player is thinking of. It's always one that the attempt allows.
 pub var aim: Dip? = none
 
 // The hint that the player has just asked for.
 pub var hint: Hint? = none
+
+// The attempt is always at the puzzle that's pictured, and Undo can always get back to its start.
+tested claim @attempt.puzzle == @letter.puzzle
+tested claim @history.can_undo() == (@attempt.dip_count() > 0)
+tested claim if @aim is some(aimed) { @attempt.allows(aimed) }
+
+// Reset and the hints count on undoing every dip, so the history mustn't forget its oldest.
+fn empty_history() -> History<Attempt> { History<Attempt>.new(max_steps: Size.largest()) }
 
 fn read_address() -> Source? {
   if router.query("post")?.to_int() is some(seed) { return :post(seed) }

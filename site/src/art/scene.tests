@@ -1,6 +1,8 @@
 // These read back the parts of the drawing that a player relies on.
-import test_tabs { BrowserTab }
-import ../helpers { aim, bare_paper, color_on_envelope, dip, is_near, open_game }
+import test_tabs { BrowserTab, css, wait }
+import ../helpers { aim, bare_paper, canvas, color_on_envelope, dip, is_near, on_canvas, open_game }
+import ../rules/stamp { Design }
+import ./engravings { color_of }
 
 with test_tabs
 
@@ -48,4 +50,62 @@ test "the address is edged in amber for a wetting that it can take, and in red f
   tab.click("Dip 2 deep")
   aim(tab, "Right", 2)
   expect shows(tab, (2.05, 2.5), 0xd0281c)
+}
+
+// Reads a 7 by 5 layout off a canvas, as a sketch. `corner` and `side` are in the canvas's pixels.
+fn sketch_of(tab: BrowserTab, target: Str, corner: (F64, F64), side: F64) -> Text {
+  rows = List.filled_by(
+    5,
+    row => List
+      .filled_by(7, column => {
+        letter_at(tab, target, (corner.0 + F64(column) * side, corner.1 + F64(row) * side), side)
+      })
+      .join(""),
+  )
+  rows.join("\n")
+}
+
+// A square belongs to the stamp whose color is at the most of 16 points in it, if that's three or
+// more.
+fn letter_at(tab: BrowserTab, target: Str, corner: (F64, F64), side: F64) -> Text {
+  colors = List.filled_by(16, i => {
+    tab.color_at(
+      target,
+      corner.0 + F64(i % 4 + 1) * side / 5.0,
+      corner.1 + F64(i / 4 + 1) * side / 5.0,
+    )
+  })
+
+  votes = Design.all.map(design => {
+    rgb = color_of(design)[1..].parse_digits(16) else panic("not a color")
+    (colors.count(color => is_near(color, rgb)), design.letter)
+  })
+
+  (count, letter) = votes.max() else panic("no designs")
+  if count >= 3 { "{Char(letter)}" } else { "." }
+}
+
+test "a new letter's envelope and picture are drawn with every stamp on its own squares" {
+  set_time_limit(120s)
+  tab = open_fourth()
+  tab.click("Album")
+  tab.click("Today's post")
+  wait(200ms)
+  corner = on_canvas(tab, 0.0, 0.0, size: (7.0, 5.0))
+  expect sketch_of(tab, canvas(), corner, tab.bounding_box(canvas()).height / 8.5) == """
+    L......
+    L...EE.
+    .....M.
+    .......
+    ...Y.WW
+    """
+
+  picture = css(".leaf canvas")
+  expect sketch_of(tab, picture, (0.0, 0.0), tab.bounding_box(picture).width / 7.0) == """
+    ....LEE
+    ....LMY
+    .....WW
+    .......
+    .......
+    """
 }

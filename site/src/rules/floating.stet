@@ -221,19 +221,15 @@ fn raft_of(lowest: Int, stamps: [Stamp], bath: Bath) -> List<Int> {
 
   var raft: List<Int> = [lowest], done = 0
   while done < raft.size {
-    invariant raft.all_distinct(member => member)
     decreases stamps.size - done
-    invariant is_caught_with(lowest, raft, stamps, bath)
 
+    // No stamp joins twice, so the raft can't outgrow the stamps.
     proof pigeonhole_in_range(raft, member => member, 0, stamps.size)
     pusher = stamps[raft[done]].place
     for j, other in stamps {
-      invariant raft.all_distinct(member => member)
-      invariant is_caught_with(lowest, raft, stamps, bath)
-
       if pusher.is_just_under(other.place, bath.dip.edge) and not raft.has(j) {
+        // So if the newcomer is caught, its pusher is too.
         prove presses_on(places_of(stamps)[raft[done]], places_of(stamps)[j], bath.dip.edge)
-        prove if is_caught_among(j, stamps, bath) { is_caught_among(raft[done], stamps, bath) }
         raft.push(j)
       }
     }

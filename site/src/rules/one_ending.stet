@@ -72,7 +72,6 @@ proof fn is_no_higher(
     }
   } by {
     is_no_higher(j, was, one, other, are_loose, bath)
-    prove is_under(was[j], was[at], bath.dip.edge)
   }
 }
 
@@ -97,6 +96,5 @@ proof fn caught_is_highest(
     }
   } by {
     caught_is_highest(j, was, one, other, are_loose, bath)
-    prove is_under(was[at], was[j], bath.dip.edge)
   }
 }

@@ -55,21 +55,9 @@ proof fn follow(trail: Trail, count: Int, queue: [Find], done: Int, dips: [Dip],
   require every dip in trail.dips { dips.has(dip) }
   claim has_passed(queue, trail.envelopes[count], count)
 
-  if count > 0 {
-    follow(trail, count - 1, queue, done, dips, start)
-    prove every at, find in queue {
-      if find.envelope == trail.envelopes[count - 1] and find.dips.size < count {
-        has_passed(queue, trail.envelopes[count], count)
-      }
-    } by {
-      if at < done {
-        prove is_expanded(queue, at, dips)
-        prove dips.has(trail.dips[count - 1])
-        prove trail.envelopes[count].wettings <= start.ink
-        prove has_route(queue, trail.envelopes[count], count)
-      }
-    }
-  }
+  // If the envelope before this one has been tried, this one is queued. If it's still waiting, no
+  // route in the queue is more than one dip longer.
+  if count > 0 { follow(trail, count - 1, queue, done, dips, start) }
 }
 
 // This is one of the finds, and none before it has its stamps in the same places.

@@ -18,35 +18,48 @@ These fill in what SPEC.md leaves open.
 - At zero a stamp comes loose, and rises until all of it is clear of the water. It pushes loose stamps ahead of it, and catches under a stuck one or at the envelope's far edge.
 - It then clings with its full number again, even if it couldn't move.
 - The address takes a set number of wettings, whether or not a stamp is covering it. One more makes it run, and that dip has to be undone.
-- Only the stamps' places have to match the picture, and not their numbers.
+- Only the stamps' places have to match the picture, and not their numbers. No envelope has two stamps of one design.
 - Par earns three stars, up to two over earns two, and any other finish earns one. The browser keeps the album's best scores. It doesn't keep a half-played envelope, or scores from the post.
 - A hint follows the one route by which the picture was made. So it may ask you to undo dips that would have got there another way.
 
 ## What's proved
 
-These hold for every envelope and every dip, provided that the call returns.
+These hold for every envelope and every dip, provided that the call returns. A dip is proved to come to an end, though not that it never panics.
 
-- A stamp only moves in a dip that soaks it while it displays 1. Any other soaking takes one off its number, and a dry stamp doesn't change.
+**A dip**
+
+- Any dip from one square to the whole envelope is allowed, until the game is won or the ink has run.
+- A dip of n squares soaks just the stamps that have a square within n of that edge. It counts as one wetting if the address has such a square, and otherwise as none.
+- A stamp only moves in a dip that soaks it while its number is 1, and it then has its full number again. Any other soaking takes one off its number, and a dry stamp doesn't change.
 - Stamps keep their shape, stay on the envelope and never overlap, at every square of their rise.
 - They only move straight up, and never get past a stamp that was in their way, stuck or loose.
-- Floating doesn't stop while a loose stamp is in the water with room just above it.
-- A dip counts as one wetting if it reaches the address, and otherwise as none.
-- Every picture, in the album or from the post, was reached by legal dips, after which the ink hadn't run and no stamp covered the address. The code ensures that by replaying each route as its puzzle is made, and refusing one that's unfair.
-- Nobody wins with an address that can't be read.
-- Recording a score never loses an earlier one, or makes it worse.
+- A loose stamp only stops in the water if it's caught: at the far edge, under a stuck stamp, or under another that's caught. So it pushes any loose stamps that have room.
+- A stamp stops at the waterline, unless another that has floated pushed it higher.
+- Only one arrangement meets all of those rules, so they fix exactly where each stamp lands.
+
+**A game**
+
+- Every picture, in the album or from the post, was reached by legal dips, after which the ink hadn't run and no stamp covered the address. That's checked on every call that makes a puzzle, which replays the route and refuses an unfair one.
+- A player wins just when every stamp is in its pictured place and the ink hasn't run, and is stopped just when it has run. So every puzzle can be won, and nobody wins with an address that can't be read.
+- No envelope from the post can be won under its par, which is at least three. That's for any seed that gives an envelope. The proof supposes that replaying a series of dips returns.
+- There's a hint until the game is won. It's either a dip that's allowed, or a number of dips to undo that's no more than were made.
+- Stars follow the rule above. A score is only recorded for a win, which relies on Stet's experimental model of a page. Recording one never loses an earlier one, makes it worse, or gives one to another envelope.
+
+The proofs stop there. None says what the page draws, or which dip a gesture makes.
 
 ## What's only tested
 
-- Which squares a dip puts under water, and that a dip comes to an end.
-- Exactly how far each stamp rises and pushes others. That's compared with a separate model, on generated envelopes.
-- That par is the fewest dips possible. A full search checks all of the album, and six envelopes from the post. That the post finds an envelope for a seed is likewise only tried on a few.
-- Hints, stars, the forecast's words and saving.
-- The page: the mouse, touch, keys, interrupted gestures, phone sizes and a game through the whole album. Tests read back the canvas's description and some of its pixels, though not the digits drawn on it. They also check that the animation never overlaps two stamps, and sinks just the squares that the rules wet.
+- That the album's pars are the fewest dips possible. A plain search, which is separate from the post's, checks all 24 in full. It also checks some envelopes from the post.
+- That the post finds an envelope for a seed, and that a link goes on giving the same one. 105 seeds are pinned, and two of those in the browser too.
+- That following the hints leads to the picture, the forecast's words, and that a score is saved under the right envelope.
+- That the game in play is the pictured one, that its aim is allowed, and that Undo can get back to the start. Those are checked after every event of every page test.
+- The drawing. Tests read pixels back as the digit on a stamp, at rest and in the water, as the depth on the drop, and as the whole layout of one envelope and its picture. They also check that the animation never overlaps two stamps, and sinks just the squares that the rules wet. The digits' shapes follow Liberation Serif, so those tests may fail with another font.
+- The page: the mouse, touch, keys, interrupted gestures, phone sizes and a game through the whole album.
 
-No test listens to the sound.
+Dips are also compared with a separate model, on the album's envelopes and on generated ones of any shape from 3 to 8 squares a side. No test listens to the sound.
 
 ## The code
 
-In site/src, rules/ has the game and all of its claims, with no vars or views. stage/ has the geometry of the gesture and the animation, art/ draws, and views/ has the markup. The files beside them hold the page's state, starting with game.stet.
+In site/src, rules/ has the game and nearly all of its claims, with no vars or views. stage/ has the geometry of the gesture and the animation, art/ draws, and views/ has the markup. The files beside them hold the page's state, starting with game.stet. At the top, proofs/ has what the prover saved from its longer searches.
 
 The page uses Stet's look, icons, dialog, shortcuts, tooltips and extra/undo. It leaves out toasts, since a forecast or a verdict has to stay for just as long as it's true, and tabs, since the album fits on one sheet.

@@ -1,7 +1,7 @@
 // An envelope, and what one dip does to it.
 import ./floating {
-  Bath, float, have_floated, is_under, looseness_of, places_of, rose_far_enough, rose_no_further,
-  went_straight_up,
+  Bath, float, have_floated, is_one_step, is_under, looseness_of, places_of, rose_far_enough,
+  rose_no_further, went_straight_up,
 }
 import ./grid { Dip, Edge, Rect, is_reached }
 import ./stamp { Stamp, are_tidy }
@@ -105,6 +105,7 @@ pub fn Envelope.drift(self, dip: Dip) -> List<List<Stamp>> {
     are_tidy(frame, @sheet) and have_floated(result[0], frame, dip.edge)
   }
 
+  claim every at in 1..result.size { is_one_step(result[at - 1], result[at], dip.edge) }
   claim has_settled(self, dip, places_of(result[result.size - 1]))
 
   water = @sheet.submerged(dip)

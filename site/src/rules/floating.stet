@@ -68,6 +68,12 @@ pub spec fn have_floated(was: [Stamp], now: [Stamp], edge: Edge) -> Bool {
   }
 }
 
+// No stamp has moved by more than one square.
+pub spec fn is_one_step(was: [Stamp], now: [Stamp], edge: Edge) -> Bool {
+  now.size == was.size
+    and every i, stamp in was { 0 <= height_gained(stamp.place, now[i].place, edge) <= 1 }
+}
+
 // The stamp at `at` can't rise: it's stuck, or it's at the far edge, or it presses on another
 // that's caught. So a loose stamp with room to move never catches one, and is pushed instead.
 pub spec fn is_caught(at: Int, places: [Rect], are_loose: [Bool], bath: Bath) -> Bool {
@@ -118,6 +124,7 @@ pub fn float(stamps: [Stamp], bath: Bath) -> List<List<Stamp>> {
     are_tidy(frame, bath.sheet) and have_floated(stamps, frame, bath.dip.edge)
   }
 
+  claim every at in 1..result.size { is_one_step(result[at - 1], result[at], bath.dip.edge) }
   claim rose_far_enough(places_of(result[result.size - 1]), looseness_of(stamps), bath)
   claim rose_no_further(places_of(stamps), places_of(result[result.size - 1]), bath)
 
@@ -136,6 +143,7 @@ fn rise_one_square(stamps: [Stamp], bath: Bath) -> List<Stamp>? {
   claim if result is some(next) {
     are_tidy(next, bath.sheet)
       and have_floated(stamps, next, bath.dip.edge)
+      and is_one_step(stamps, next, bath.dip.edge)
       and rose_no_further(places_of(stamps), places_of(next), bath)
       and 0 <= total_room(next, bath) < total_room(stamps, bath)
   } else {

@@ -1,3 +1,4 @@
+import ./envelope { Envelope }
 import ./model { fewest_dips }
 
 test "no envelope of the album can be done in less than its par" {
@@ -18,4 +19,13 @@ test "every stamp of the album is the size that the catalog gives" {
 test "the envelopes never get shorter" {
   pars = letters.map(letter => letter.puzzle.par())
   expect pars == pars.sorted()
+}
+
+test "the Butterfly stops a stamp on the fifth envelope, as its note says" {
+  route = letters[4].puzzle.route
+  start = route.start()
+  others = start.stamps.filter(stamp => stamp.design != :butterfly)
+  var without = Envelope.of(start.sheet, others, start.address, start.ink) else panic("untidy")
+  for dip in route.dips { without = without.dipped(dip) }
+  expect without.stamps.any(stamp => not letters[4].puzzle.is_in_place(stamp))
 }

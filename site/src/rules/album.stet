@@ -75,13 +75,13 @@ pub const letters: List<Letter> = [
     puzzle: read_puzzle(
       """
         ..VVB.
-        .Y..B.
-        .###..
+        ....B.
+        .###Y.
         ......
         """,
       "V1 B1 Y3",
       1,
-      "left 5, right 2",
+      "left 5, top 2",
     ),
   },
   Letter {

@@ -1,5 +1,7 @@
-import test_tabs { css }
-import ./helpers { aim, balloon_gold, bare_paper, canvas, color_on_envelope, is_near, open_game }
+import test_tabs { BrowserTab, css }
+import ./helpers {
+  aim, balloon_gold, bare_paper, canvas, color_on_envelope, dip, is_near, open_game, status_of,
+}
 
 with test_tabs
 
@@ -35,6 +37,28 @@ test "the envelope and its controls fit a phone, and aiming doesn't move them" {
   controls = tab.bounding_box(css(".controls"))
   expect tab.bounding_box(canvas()) == before and controls.y + controls.height <= F64(height) + 1.0
   expect not tab.overflows_horizontally(css("html"))
+}
+
+// This is the longest forecast on any of the album's routes, and its warning comes last.
+fn open_long_forecast() -> BrowserTab {
+  tab = open_game(address: "/?envelope=22")
+  dip(tab, "Top", 1)
+  aim(tab, "Bottom", 5)
+  expect status_of(tab).size > 130 and status_of(tab).ends_with("The address will get wet.")
+  tab
+}
+
+test "a long forecast keeps its warning on a phone that's on its side" {
+  tab = open_long_forecast()
+  tab.resize(568, 320)
+  forecast = tab.bounding_box(css("#status span"))
+  expect not forecast.overlaps(tab.bounding_box(css(".buttons")))
+}
+
+test "the controls stay off the album's leaf in a small window" {
+  tab = open_game()
+  tab.resize(640, 560)
+  expect not tab.bounding_box("Hint").overlaps(tab.bounding_box(css(".leaf")))
 }
 
 test "nothing that's pressed at random breaks the page" {

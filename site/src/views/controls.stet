@@ -35,14 +35,16 @@ view Status() {
   live is_risky = game.aim is some(dip) and game.attempt.envelope().dipped(dip).has_run()
 
   <p id="status" role="status" class.risky={@is_risky}>
-    if game.hint is some(:undo(count)) {
-      "The collector went another way. Undo {count.with_noun("dip", "dips")} to follow that route."
-    } else if game.aim is some(dip) {
-      if game.hint is not none { "Try this: " }
-      {words.forecast(game.attempt.envelope(), dip)}
-    } else {
-      {words.progress(game.attempt)}
-    }
+    <span>
+      if game.hint is some(:undo(count)) {
+        "The collector went another way. Undo {count.with_noun("dip", "dips")} to follow that route."
+      } else if game.aim is some(dip) {
+        if game.hint is not none { "Try this: " }
+        {words.forecast(game.attempt.envelope(), dip)}
+      } else {
+        {words.progress(game.attempt)}
+      }
+    </span>
   </p>
 }
 

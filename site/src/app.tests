@@ -61,6 +61,25 @@ test "the controls stay off the album's leaf in a small window" {
   expect not tab.bounding_box("Hint").overlaps(tab.bounding_box(css(".leaf")))
 }
 
+test "in a window of any size, the whole forecast shows and nothing spills onto another part" {
+  set_time_limit(120s)
+  tab = open_long_forecast()
+  tab.set_frame_rate(1)
+  height = each(256, 540, 541, 1100)
+  for width in 320..=1040 by 40 {
+    tab.resize(width, height)
+    expect not tab.overflows_horizontally(css("html, .study > header, main, .leaf"))
+    boxes = tab.bounding_boxes(css("button, #status span, .leaf"))
+    for i, box in boxes { expect not boxes[..i].any(other => other.overlaps(box)) }
+
+    // Pointing fails if the forecast is covered or cut off there.
+    forecast = tab.bounding_box(css("#status span"))
+    for y in [2.0, forecast.height - 2.0] {
+      tab.point_at(css("#status span"), forecast.width / 2.0, y)
+    }
+  }
+}
+
 test "nothing that's pressed at random breaks the page" {
   set_time_limit(120s)
   open_game(address: "/?envelope=11").run_random_steps(40)

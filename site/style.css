@@ -47,10 +47,12 @@ main { grid-area: main; display: grid; grid-template: minmax(0, 1fr) auto / minm
 .stage canvas:focus-visible { outline: 2px solid #8fe0f266; outline-offset: -2px }
 .stage canvas.pulling { cursor: grabbing }
 
-/* The controls. The status keeps its height, so that the canvas never moves under a drag. */
+/* The controls. The status keeps its height, so that the canvas never moves under a drag, and a
+   forecast that needs more lines rises over the basin. */
 
 .controls { display: grid; gap: 4px; padding: 6px 16px 14px }
-#status { display: grid; place-content: safe center; height: 2.5em; overflow-y: auto; font-size: 1.05rem; line-height: 1.2; text-align: center }
+#status { position: relative; height: 2.5em; font-size: 1.05rem; line-height: 1.2; text-align: center }
+#status span { position: absolute; inset: auto 0 0; display: grid; place-content: center; min-height: 100%; border-radius: 4px; background: var(--night) }
 #status.risky { color: #ffb3a3 }
 .buttons { display: flex; flex-wrap: wrap; justify-content: center; gap: 6px 24px }
 .group { display: flex; align-items: center; gap: 4px }
@@ -94,7 +96,7 @@ dialog > header { display: flex; align-items: center; gap: 12px }
 dialog h2 { margin: 0 auto 0 0; font-size: 1.6rem; font-weight: 400 }
 
 /* A phone on its side. */
-@media (max-height: 540px) and (orientation: landscape) {
+@media (min-width: 560px) and (max-height: 540px) {
   :root { --font-size: 14px }
   .study { grid-template: "main header" auto "main leaf" minmax(0, 1fr) / minmax(0, 1fr) 230px; min-height: 320px }
   .study > header { justify-content: end; padding: 2px 8px }
@@ -108,8 +110,8 @@ dialog h2 { margin: 0 auto 0 0; font-size: 1.6rem; font-weight: 400 }
   .buttons { gap: 2px 6px }
 }
 
-/* A phone or a tablet that's upright. */
-@media (max-width: 900px) and (orientation: portrait) {
+/* A phone or a tablet that's upright, or any window too narrow for the controls beside the leaf. */
+@media (max-width: 900px) and (orientation: portrait), (width < 720px) and (height > 540px), (width < 560px) {
   .study { grid-template: "header" auto "leaf" auto "main" 1fr / minmax(0, 1fr); height: auto; min-height: 100dvh }
   .study > header { padding: 2px 4px 2px 12px; gap: 0 }
   h1 { font-size: 1.15rem; line-height: 1 }

@@ -1,5 +1,5 @@
 import test_tabs { wait }
-import ../helpers { canvas, on_canvas, open_game }
+import ../helpers { aim, canvas, dip, is_near, on_canvas, open_game }
 import ./digits { read_digit }
 
 with test_tabs
@@ -21,5 +21,17 @@ test "the drop rides on the waterline, and displays the depth of the dip" {
     tab.click(edge)
     wait(150ms)
     expect read_digit(tab, on_canvas(tab, column, row, size: (7.0, 5.0)), pixels) == i + 1
+  }
+}
+
+// The Crown will push the Ship down, and stop on a square that the Ship is still covering.
+test "a stamp's landing shows even where another stamp now is" {
+  tab = open_game(address: "/?envelope=7")
+  dip(tab, "Left", 2)
+  aim(tab, "Top", 2)
+  wait(150ms)
+  expect any step in 0..100 {
+    (x, y) = on_canvas(tab, 3.0 + F64(step) / 100.0, 1.6)
+    is_near(tab.color_at(canvas(), x, y), 0xb9282f)
   }
 }

@@ -1,6 +1,10 @@
-import test_tabs { wait }
+import test_tabs { BrowserTab, wait }
 import ../helpers { aim, canvas, dip, is_near, on_canvas, open_game }
+import ../rules/album
+import ../rules/grid { Dip, Rect }
+import ../rules/stamp { Stamp }
 import ./digits { read_digit }
+import ./engravings { color_of }
 
 with test_tabs
 
@@ -33,5 +37,41 @@ test "a stamp's landing shows even where another stamp now is" {
   expect any step in 0..100 {
     (x, y) = on_canvas(tab, 3.0 + F64(step) / 100.0, 1.6)
     is_near(tab.color_at(canvas(), x, y), 0xb9282f)
+  }
+}
+
+// Whether each side of a stamp's place has its color at the middle. A side that's under the drop is
+// left out, since the drop's digit has shades of the Anchor's blue.
+fn marks_around(tab: BrowserTab, stamp: Stamp, sheet: Rect, aimed: Dip) -> List<Bool> {
+  (left, right) = (F64(stamp.place.left) + 0.03, F64(stamp.place.right) - 0.03)
+  (top, bottom) = (F64(stamp.place.top) + 0.03, F64(stamp.place.bottom) - 0.03)
+  (across, down) = ((left + right) / 2.0, (top + bottom) / 2.0)
+  drop = drop_position(sheet, aimed.edge, aimed)
+  rgb = color_of(stamp.design)[1..].parse_digits(16) else panic("not a color")
+  [(left, down), (right, down), (across, top), (across, bottom)]
+    .filter(((column, row)) => (column - drop.x).hypot(row - drop.y) > 0.3)
+    .map(((column, row)) => {
+      (x, y) = on_canvas(tab, column, row, size: (F64(sheet.width()), F64(sheet.height())))
+      is_near(tab.color_at(canvas(), x, y), rgb)
+    })
+}
+
+// Between them, these routes have stamps of every shape, and dip all four edges.
+test "a stamp's landing is outlined in its color just when it will move" {
+  set_time_limit(120s)
+  number = each(5, 6, 7, 12, 14)
+  route = album.letters[number - 1].puzzle.route
+  tab = open_game(address: "/?envelope={number}")
+  tab.set_frame_rate(1)
+  for made, aimed in route.dips {
+    tab.press("h")
+    wait(1s)
+    for i, stamp in route.envelopes[made + 1].stamps {
+      will_move = stamp.place != route.envelopes[made].stamps[i].place
+      expect marks_around(tab, stamp, route.start().sheet, aimed)
+        .all(is_marked => is_marked == will_move)
+    }
+
+    tab.press("enter")
   }
 }

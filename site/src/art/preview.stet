@@ -3,20 +3,36 @@
 import browser
 import ../rules/envelope { Envelope }
 import ../rules/grid { Dip, Edge, Rect }
+import ../rules/stamp { Stamp }
 import ../stage/pose { turn_for }
 import ../stage/pull { drop_position }
 import ./address { drop_at }
 import ./drawing { Area, Pen, disc, fill, layer, serif, set_shadow, square, stroke, write }
+import ./engravings { color_of }
 import ./stamps { draw_stamp }
 
-// A faint stamp shows where each one that floats will come to rest.
-pub fn draw_landings(pen: Pen, envelope: Envelope, dip: Dip) {
+// The stamps that a dip would move, each where it would come to rest.
+fn landings(envelope: Envelope, dip: Dip) -> List<Stamp> {
+  var landed = List<Stamp>()
   for i, stamp in envelope.dipped(dip).stamps {
-    if stamp.place == envelope.stamps[i].place { continue }
-    layer(pen, () => {
-      pen.global_alpha = 0.45
-      draw_stamp(pen, stamp.design, Area(stamp.place))
-    })
+    if stamp.place != envelope.stamps[i].place { landed.push(stamp) }
+  }
+
+  landed
+}
+
+// A faint stamp shows each landing, from under the real ones.
+pub fn draw_landings(pen: Pen, envelope: Envelope, dip: Dip) {
+  layer(pen, () => {
+    pen.global_alpha = 0.45
+    for stamp in landings(envelope, dip) { draw_stamp(pen, stamp.design, Area(stamp.place)) }
+  })
+}
+
+// A stamp often lands where one that it pushes now is, so these go over the real stamps.
+pub fn outline_landings(pen: Pen, envelope: Envelope, dip: Dip) {
+  for stamp in landings(envelope, dip) {
+    stroke(pen, Area(stamp.place).inset(3.0).path(radius: 4.0), color_of(stamp.design), 5.0)
   }
 }
 

@@ -7,7 +7,7 @@ import ../stage/pose { Pose, half_height }
 import ./basin { draw_basin_back, draw_basin_front, draw_room }
 import ./cover { draw_cover, draw_stamps }
 import ./drawing { Pen, fill, layer, set_shadow, stroke }
-import ./preview { draw_drops, draw_landings, draw_waterline }
+import ./preview { draw_drops, draw_landings, draw_waterline, outline_landings }
 
 // `seconds` moves the water and the steam.
 pub data Scene { envelope: Envelope, pose: Pose, aim: Dip?, has_drops: Bool, seconds: F64 }
@@ -34,7 +34,11 @@ fn draw_envelope(pen: Pen, letter: Letter, scene: Scene) {
   draw_cover(pen, letter, scene.pose)
   if scene.aim is some(dip) { draw_landings(pen, scene.envelope, dip) }
   draw_stamps(pen, letter, scene.pose)
-  if scene.aim is some(dip) { draw_waterline(pen, scene.envelope, dip) }
+  if scene.aim is some(dip) {
+    draw_waterline(pen, scene.envelope, dip)
+    outline_landings(pen, scene.envelope, dip)
+  }
+
   if scene.has_drops {
     draw_drops(pen, scene.envelope.sheet, scene.aim, scene.seconds)
   }

@@ -39,6 +39,14 @@ test "a pull that a key interrupts makes no dip when it's let go" {
   expect tally_of(tab)[0] == dips
 }
 
+test "letting go after asking for a hint doesn't make the hint's dip" {
+  tab = open_game(address: "/?envelope=2")
+  pull(tab, (3.0, 4.5), (3.0, 3.0))
+  tab.press("h")
+  tab.pointer_up()
+  expect tally_of(tab)[0] == "0" and status_of(tab).starts_with("Try this: Left edge, 1 deep.")
+}
+
 test "keys don't reach the game from behind the help" {
   tab = open_game()
   dip(tab, "Left", 1)

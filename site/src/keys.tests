@@ -47,6 +47,22 @@ test "letting go after asking for a hint doesn't make the hint's dip" {
   expect tally_of(tab)[0] == "0" and status_of(tab).starts_with("Try this: Left edge, 1 deep.")
 }
 
+test "after any shortcut, the rest of a pull changes nothing" {
+  set_time_limit(120s)
+  (has_dipped, moves_on) = (each(false, true), each(false, true))
+  tab = open_game(address: "/?envelope=2")
+  for command in commands {
+    tab.press("r")
+    if has_dipped { press_each(tab, "down enter escape") }
+    pull(tab, (3.0, 4.5), (3.0, 3.0))
+    tab.press(command.keys.replace("mod", "ctrl"))
+    after_key = tab.screen()
+    if moves_on { point_at(tab, 3.0, 2.0) }
+    tab.pointer_up()
+    expect tab.screen() == after_key
+  }
+}
+
 test "keys don't reach the game from behind the help" {
   tab = open_game()
   dip(tab, "Left", 1)

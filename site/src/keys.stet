@@ -23,9 +23,12 @@ var listener = shortcuts.Listener()
 
 pub fn press(event: KeyEvent) {
   chosen = @listener.press(event, commands) else return
+
+  // The keys have taken over, so letting go of the pointer mustn't dip whatever they aim.
+  pointer.forget_pull()
   match chosen {
     :pull_from(edge) => pull_from(edge)
-    :cancel => pointer.cancel()
+    :cancel => game.aim_at(none)
     :undo => game.undo()
     :redo => game.redo()
     :reset => game.start_over()

@@ -7,12 +7,15 @@ import ./stage/pull { Point, Pull }
 
 pub var pull: Pull? = none
 
-// A key can change the envelope in the middle of a pull, and letting go mustn't then dip it.
+// Enter or Back can change the envelope in the middle of a pull, and letting go mustn't then dip
+// it.
 task forget_stale_pull {
   restart on game.attempt
 
-  @pull = none
+  forget_pull()
 }
+
+pub fn forget_pull() { @pull = none }
 
 pub fn press(event: PointerEvent) {
   if event.button != 0 or (@pull is not none and not is_pulling(event)) { return }
@@ -41,7 +44,7 @@ pub fn release(event: PointerEvent) {
 }
 
 pub fn cancel() {
-  @pull = none
+  forget_pull()
   game.aim_at(none)
 }
 

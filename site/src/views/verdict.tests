@@ -57,3 +57,14 @@ test "a tap that skips the dip doesn't press the button that appears under it" {
   tab.finger_up()
   expect title_of(tab) == "First Flight" and tab.is_visible("Next envelope")
 }
+
+test "the Space that made the winning dip doesn't go on to the next envelope" {
+  tab = open_game()
+  tab.set_reduced_motion(true)
+  tab.press("h")
+  tab.key_down("space")
+  wait(500ms)
+  tab.key_repeat("space")
+  tab.key_up("space")
+  expect title_of(tab) == "First Flight"
+}

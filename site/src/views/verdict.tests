@@ -68,3 +68,22 @@ test "the Space that made the winning dip doesn't go on to the next envelope" {
   tab.key_up("space")
   expect title_of(tab) == "First Flight"
 }
+
+test "each kind of verdict outlasts the key that brought it, and answers to the next press" {
+  set_time_limit(120s)
+  key = each("enter", "space")
+  (address, keys) = each(
+    ("/?envelope=1", "h"),
+    ("/?post=0", "h enter h enter h enter h"),
+    ("/?envelope=8", "up up"),
+  )
+  tab = open_game(address: address)
+  for name in keys.words() { tab.press(name) }
+  tab.key_down(key)
+  verdict = verdict_of(tab)
+  tab.key_repeat(key)
+  tab.key_up(key)
+  expect verdict.size == 2 and tab.texts(css(".postmark span, .summary")) == verdict
+  tab.press(key)
+  expect tab.count(css(".verdict")) == 0
+}

@@ -11,11 +11,22 @@ pub view Verdict() {
   }
 }
 
+// The slip's button takes the focus, and a Space that's still held from the dip mustn't press it.
+view Slip(children: view()) {
+  <section
+    class="verdict light"
+    aria-label="Result"
+    on.keydown={if event.repeat and event.key == " " { event.prevent_default() }}
+  >
+    children()
+  </section>
+}
+
 view Delivered() {
   (dips, par) = (game.attempt.dip_count(), game.attempt.puzzle.par())
   grade = Grade(dips, par)
 
-  <section class="verdict light" aria-label="Result">
+  <Slip>
     <p class="postmark"><span>{grade.star_row()}</span><strong>{grade.label}</strong></p>
     <div>
       <p class="summary">
@@ -35,15 +46,15 @@ view Delivered() {
         </button>
       }
     </div>
-  </section>
+  </Slip>
 }
 
 view Undeliverable() {
-  <section class="verdict light" aria-label="Result">
+  <Slip>
     <p class="postmark returned"><span>"Return to"</span><strong>"Sender"</strong></p>
     <div>
       <p class="summary">"That was one wetting too many."</p>
       <button class="primary" autofocus on.click={game.undo()}>"Take it back"</button>
     </div>
-  </section>
+  </Slip>
 }

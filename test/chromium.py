@@ -1,0 +1,76 @@
+"""Opens the built site in Chromium, for the few checks that a page test can't make."""
+import contextlib, fcntl, functools, http.server, json, os, shutil, subprocess, sys, tempfile
+import threading, time
+
+
+class QuietHandler(http.server.SimpleHTTPRequestHandler):
+    def log_message(self, *_):
+        pass
+
+
+class Tab:
+    def __init__(self, commands, replies, origin):
+        self.commands, self.replies, self.origin = commands, replies, origin
+        self.session, self.sent, self.unread = {}, 0, b""
+        target = self.call("Target.createTarget", url="about:blank")["targetId"]
+        self.session = self.call("Target.attachToTarget", targetId=target, flatten=True)
+        self.call("Page.enable")
+
+    def call(self, method, **params):
+        self.sent += 1
+        message = {"id": self.sent, "method": method, "params": params, **self.session}
+        os.write(self.commands, json.dumps(message).encode() + b"\0")
+        while True:
+            while b"\0" not in self.unread:
+                self.unread += os.read(self.replies, 1 << 20) or sys.exit("Chromium has quit")
+            text, self.unread = self.unread.split(b"\0", 1)
+            reply = json.loads(text)
+            if reply.get("id") == self.sent:
+                return reply["result"] if "result" in reply else sys.exit(f"{method}: {reply}")
+
+    def run(self, script):
+        reply = self.call("Runtime.evaluate", expression=script, returnByValue=True, userGesture=True)
+        assert "exceptionDetails" not in reply, reply
+        return reply["result"].get("value")
+
+    def wait_until(self, condition, complaint):
+        deadline = time.monotonic() + 30
+        while not self.run(condition):
+            assert time.monotonic() < deadline, complaint
+            time.sleep(0.1)
+
+    def visit(self, address):
+        self.call("Page.navigate", url=self.origin + address)
+        self.wait_until("document.querySelector('#envelope')?.width > 300", "the page didn't start")
+
+    def click(self, label):
+        self.run(f"""[...document.querySelectorAll("button")]
+          .find(button => (button.ariaLabel ?? button.textContent) == {json.dumps(label)}).click()""")
+
+
+@contextlib.contextmanager
+def open_tab():
+    program = os.environ.get("CHROME_PATH") or shutil.which("chromium") or sys.exit("no Chromium")
+    handler = functools.partial(QuietHandler, directory=os.environ["SITE"])
+    server = http.server.ThreadingHTTPServer(("127.0.0.1", 0), handler)
+    threading.Thread(target=server.serve_forever, daemon=True).start()
+
+    # Chromium reads commands from descriptor 3, and writes its replies to 4.
+    (its_commands, commands), (replies, its_replies) = os.pipe(), os.pipe()
+    ends = [fcntl.fcntl(end, fcntl.F_DUPFD, 10) for end in (its_commands, its_replies)]
+    with tempfile.TemporaryDirectory(ignore_cleanup_errors=True) as profile:
+        flags = ["--headless", "--disable-gpu", "--remote-debugging-pipe", "--window-size=1280,800"]
+        flags += [f"--user-data-dir={profile}"] + (["--no-sandbox"] if os.geteuid() == 0 else [])
+        browser = subprocess.Popen(
+            [program, *flags],
+            preexec_fn=lambda: (os.dup2(ends[0], 3), os.dup2(ends[1], 4)),
+            close_fds=False,
+            stderr=subprocess.DEVNULL,
+        )
+        for end in (*ends, its_commands, its_replies):
+            os.close(end)
+        try:
+            yield Tab(commands, replies, f"http://127.0.0.1:{server.server_port}")
+        finally:
+            browser.terminate()
+            browser.wait()

@@ -29,7 +29,8 @@ class Tab:
                 return reply["result"] if "result" in reply else sys.exit(f"{method}: {reply}")
 
     def run(self, script):
-        reply = self.call("Runtime.evaluate", expression=script, returnByValue=True, userGesture=True)
+        options = {"returnByValue": True, "userGesture": True, "awaitPromise": True}
+        reply = self.call("Runtime.evaluate", expression=script, **options)
         assert "exceptionDetails" not in reply, reply
         return reply["result"].get("value")
 
@@ -46,6 +47,10 @@ class Tab:
     def click(self, label):
         self.run(f"""[...document.querySelectorAll("button")]
           .find(button => (button.ariaLabel ?? button.textContent) == {json.dumps(label)}).click()""")
+
+    def let_frames_pass(self):
+        for _ in range(3):
+            self.run("new Promise(requestAnimationFrame)")
 
 
 @contextlib.contextmanager

@@ -3,10 +3,23 @@
 from chromium import open_tab
 
 with open_tab() as tab:
-    tab.visit("/?envelope=5")
+    # With less motion the water is still, so every frame is the same.
+    still = [{"name": "prefers-reduced-motion", "value": "reduce"}]
+    tab.call("Emulation.setEmulatedMedia", features=still)
+
+    # Winning gives the album one thumbnail with stamps, among those without.
+    tab.visit("/?envelope=1")
+    for label in ["Hint", "Dip 2 deep", "Next envelope", "Album"]:
+        tab.click(label)
+        tab.let_frames_pass()
     tab.run("""
-      var picture = document.querySelector(".leaf canvas"), before = picture.toDataURL();
-      picture.getContext("2d").reset();
-      picture.dispatchEvent(new Event("contextrestored"));
+      var canvases = [...document.querySelectorAll("canvas")];
+      var before = canvases.map(canvas => canvas.toDataURL());
+      for (const canvas of canvases) canvas.getContext("2d").reset();
+      for (const canvas of canvases) canvas.dispatchEvent(new Event("contextrestored"));
     """)
-    tab.wait_until("picture.toDataURL() == before", "the album's picture didn't come back")
+    assert tab.run("canvases.length") == 26
+    tab.wait_until(
+        "canvases.every((canvas, i) => canvas.toDataURL() == before[i])",
+        "a canvas didn't come back as it was",
+    )

@@ -69,6 +69,21 @@ pub fn Attempt.hint(self) -> Hint? {
   claim if result is some(:dip(dip)) { @allows(dip) }
   claim if result is some(:undo(count)) { 1 <= count <= @dip_count() }
 
+  // A hinted dip is the one that the collector made from here.
+  claim if result is some(:dip(dip)) {
+    any step, made in @puzzle.route.dips {
+      made == dip and @puzzle.route.envelopes[step] == @envelope()
+    }
+  }
+
+  // Undoing goes back to the collector's route, and no further than it has to.
+  claim if result is some(:undo(count)) {
+    @puzzle.route.envelopes.has(@trail.envelopes[@dip_count() - count])
+      and every undone in 0..count {
+        not @puzzle.route.envelopes.has(@trail.envelopes[@dip_count() - undone])
+      }
+  }
+
   if @outcome() == :matched { return none }
   route = @puzzle.route
   for kept, envelope in reverse @trail.envelopes {

@@ -5,7 +5,7 @@ import ./rules/attempt { Attempt }
 import ./rules/scores { Grade, Scores }
 import ./rules/source { Number, Source }
 
-live scores = storage.slot("scores", Scores {})
+live scores = storage.slot("scores", Scores())
 pub live stars = count_stars()
 
 pub fn record(number: Number, attempt: Attempt) {

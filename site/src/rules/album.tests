@@ -24,6 +24,16 @@ test "the envelopes never get shorter" {
   expect pars == pars.sorted()
 }
 
+// Scores and links go by an envelope's number, so a new envelope has to go at the end.
+test "each envelope keeps its number and its par" {
+  expect letters[..24].map(letter => "{letter.title} {letter.puzzle.par()}").join(", ")
+    == "First Flight 1, Any Side Up 2, Shunting 2, Stubborn Gum 2, Caught Underneath 2, "
+      + "Mind the Ink 3, Sealed Orders 3, Not a Drop 3, Par Avion 3, Seed Catalog 3, "
+      + "Long Voyage 4, Harbour Dues 4, Mountain Railway 4, All One Gum 4, Night Mail 4, "
+      + "Gone to Sea 5, Tall Stories 5, Redirected 5, Small Change 5, Diplomatic Bag 6, "
+      + "Invisible Ink 6, Family Reunion 6, Dead Letter 7, The Crown Jewel 7"
+}
+
 test "the Butterfly stops a stamp on the fifth envelope, as its note says" {
   route = letters[4].puzzle.route
   start = route.start()

@@ -8,7 +8,7 @@ pub table Grade | label: Str | stars: Int {
 }
 
 pub fn Grade.new(dips: Int, par: Int) -> Grade {
-  claim (result.stars == 3) == (dips <= par) and (result.stars == 1) == (dips - par > 2)
+  claim result.stars == (if dips <= par { 3 } else if dips - par <= 2 { 2 } else { 1 })
 
   if dips <= par { :superb } else if dips <= par + 2 { :fine } else { :fair }
 }
@@ -16,8 +16,10 @@ pub fn Grade.new(dips: Int, par: Int) -> Grade {
 pub fn Grade.star_row(self) -> Text { "★".repeat(@stars) + "☆".repeat(3 - @stars) }
 
 // The fewest dips in which the player has finished each envelope of the album, by its number.
-pub data Scores { fewest_dips: Map<Int, Int> = Map() }
-Scores is Json
+pub type Scores { pub readonly fewest_dips: Map<Int, Int> = Map() }
+pub Scores is Json
+
+pub fn Scores.new() -> Scores { Scores {} }
 
 pub fn Scores.record(edit self, number: Int, dips: Int) {
   claim @fewest_dips.get(number) == min(dips, (old @fewest_dips).get(number) else dips)

@@ -24,6 +24,13 @@ test "a finished envelope gets its stamps and its best stars, even in another ta
   expect title_of(watcher) == "First Flight"
 }
 
+test "a win keeps the scores that are saved, even those that this tab hasn't heard of" {
+  tab = open_game()
+  tab.store(:local, "scores", `{"fewest_dips":[[7,4],[1,3]]}`, is_heard: false)
+  dip(tab, "Bottom", 2)
+  expect tab.stored(:local, "scores") == `{"fewest_dips":[[7,4],[1,1]]}`
+}
+
 test "choosing another envelope opens it, and choosing the open one keeps its dips" {
   tab = open_game()
   dip(tab, "Bottom", 1)

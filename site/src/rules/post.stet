@@ -49,6 +49,7 @@ pub fn letter_for(seed: Int) -> Letter {
 
 // The same seed always gives the same puzzle, so that a link to one can be shared. That depends on
 // the catalog's order, the search's order and the constants above, so post.tests pins many links.
+// It uses only `below` and `shuffle`, which `random` keeps the same between Stet's releases.
 fn deliver(seed: Int) -> Puzzle {
   claim result.par() >= least_par
   claim is_shortest(
@@ -82,7 +83,7 @@ fn appeal(start: Envelope, end: Envelope) -> Int {
 }
 
 fn random_envelope(edit rng: Rng) -> Envelope {
-  address = Rect(rng.between(1, 3), rng.between(2, 3), 3, 1)
+  address = Rect(1 + rng.below(3), 2 + rng.below(2), 3, 1)
   var stamps = List<Stamp>()
   while stamps.size < stamp_count {
     design = Design.all[rng.below(Design.all.size)]
@@ -94,11 +95,11 @@ fn random_envelope(edit rng: Rng) -> Envelope {
     stamps.push(Stamp(design, place, stamps.size % 3 + 1))
   }
 
-  Envelope.of(sheet, stamps, address, rng.between(1, 2)) else panic("the stamps overlap")
+  Envelope.of(sheet, stamps, address, 1 + rng.below(2)) else panic("the stamps overlap")
 }
 
 fn random_place(edit rng: Rng, design: Design) -> Rect {
-  left = rng.between(0, sheet.width() - design.width)
-  top = rng.between(0, sheet.height() - design.height)
+  left = rng.below(sheet.width() - design.width + 1)
+  top = rng.below(sheet.height() - design.height + 1)
   Rect(left, top, design.width, design.height)
 }

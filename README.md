@@ -8,7 +8,17 @@ It's written in Stet, whose pages are experimental. It has only been tried in Ch
 
     stet run --watch    # serves the page, with Node 22.15 or later
     stet prove
-    stet test           # needs Chromium
+    stet test --scripts # needs Chromium, and Python for the scripts
+
+## Open questions for the owner
+
+SPEC.md doesn't settle these, so the game is left as it was built.
+
+- **Should a half-played envelope be kept?** A reload, Back or choosing another envelope loses its dips without asking. Keeping them would mean saving each envelope's dips.
+- **Should a win from the post be kept?** Its stars are gone once the player moves on, even for Today's post. They could be saved by date.
+- **Should a hint go on from where the player is?** It only knows the collector's route. On envelope 2, after the bottom edge 3 deep, it says to undo, though one more dip wins at par. The alternative is a search on each hint, which is long on the last envelopes.
+- **Should a damaged link say so?** One such as `?post=5.` quietly opens the album instead.
+- **Should the game be playable by ear?** A screen reader hears each stamp's place and number, but not its size or its full glue.
 
 ## The rules
 
@@ -19,8 +29,10 @@ These fill in what SPEC.md leaves open.
 - It then clings with its full number again, even if it couldn't move.
 - The address takes a set number of wettings, whether or not a stamp is covering it. One more makes it run, and that dip has to be undone.
 - Only the stamps' places have to match the picture, and not their numbers. No envelope has two stamps of one design.
-- Par earns three stars, up to two over earns two, and any other finish earns one. The browser keeps the album's best scores. It doesn't keep a half-played envelope, or scores from the post.
-- A hint follows the one route by which the picture was made. So it may ask you to undo dips that would have got there another way.
+- Par earns three stars, up to two over earns two, and any other finish earns one. The browser keeps the album's best scores. One that's killed can lose those of its last minute.
+- A hint follows the one route by which the picture was made.
+- Each stamp that a dip would move has its landing outlined in its own color.
+- A shortcut in the middle of a pull ends the pull, so letting go makes no dip.
 
 ## What's proved
 
@@ -42,21 +54,23 @@ These hold for every envelope and every dip, provided that the call returns. A d
 - Every picture, in the album or from the post, was reached by legal dips, after which the ink hadn't run and no stamp covered the address. That's checked on every call that makes a puzzle, which replays the route and refuses an unfair one.
 - A player wins just when every stamp is in its pictured place and the ink hasn't run, and is stopped just when it has run. So every puzzle can be won, and nobody wins with an address that can't be read.
 - No envelope from the post can be won under its par, which is at least three. That's for any seed that gives an envelope. The proof supposes that replaying a series of dips returns.
-- There's a hint until the game is won. It's either a dip that's allowed, or a number of dips to undo that's no more than were made.
-- Stars follow the rule above. A score is only recorded for a win, which relies on Stet's experimental model of a page. Recording one never loses an earlier one, makes it worse, or gives one to another envelope.
+- There's a hint until the game is won. It's either the dip that the collector made from there, which is allowed, or the fewest dips to undo to get back on the collector's route.
+- Stars follow the rule above. A score is only recorded for a win, which relies on Stet's experimental model of a page. Adding one to the scores never loses an earlier one, makes it worse, or changes another envelope's. Saving them is only tested.
 
 The proofs stop there. None says what the page draws, or which dip a gesture makes.
 
 ## What's only tested
 
 - That the album's pars are the fewest dips possible. A plain search, which is separate from the post's, checks all 24 in full. It also checks some envelopes from the post.
+- That none of the first six envelopes can be done at par without the rule that it teaches, and that each envelope keeps its number and its par.
 - That the post finds an envelope for a seed, and that a link goes on giving the same one. 105 seeds are pinned, and two of those in the browser too.
-- That following the hints leads to the picture, the forecast's words, and that a score is saved under the right envelope.
+- That following the hints leads to the picture, the forecast's words, and that a score is saved under the right envelope, beside those that were there.
 - That the game in play is the pictured one, that its aim is allowed, and that Undo can get back to the start. Those are checked after every event of every page test.
-- The drawing. Tests read pixels back as the digit on a stamp, at rest and in the water, as the depth on the drop, and as the whole layout of one envelope and its picture. They also check that the animation never overlaps two stamps, and sinks just the squares that the rules wet. The digits' shapes follow Liberation Serif, so those tests may fail with another font.
-- The page: the mouse, touch, keys, interrupted gestures, phone sizes and a game through the whole album.
+- The drawing. Tests read pixels back as the digit on a stamp, at rest and in the water, as the depth on the drop, as the landings on five routes, and as the whole layout of one envelope and its picture. They also check that the animation never overlaps two stamps, and sinks just the squares that the rules wet. The digits' shapes follow Liberation Serif, so those tests may fail with another font.
+- The page: the mouse, touch, keys, held keys, interrupted gestures, windows from 320 by 256 up, and a game through the whole album.
+- That each canvas is painted again if the browser wipes it, and that a dip's tones reach the speakers until Undo or Mute. The scripts in test/ check those, since a page test can't.
 
-Dips are also compared with a separate model, on the album's envelopes and on generated ones of any shape from 3 to 8 squares a side. No test listens to the sound.
+Dips are also compared with a separate model, on the album's envelopes and on generated ones of any shape from 3 to 8 squares a side. No test checks what the tones sound like.
 
 ## The code
 

@@ -7,8 +7,7 @@ import ./stage/pull { Point, Pull }
 
 pub var pull: Pull? = none
 
-// Enter or Back can change the envelope in the middle of a pull, and letting go mustn't then dip
-// it.
+// Enter or Back can change the envelope during a pull, and letting go mustn't then dip it.
 task forget_stale_pull {
   restart on game.attempt
 

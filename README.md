@@ -10,16 +10,6 @@ It's written in Stet, whose pages are experimental. It has only been tried in Ch
     stet prove
     stet test --scripts # needs Chromium, and Python for the scripts
 
-## Open questions for the owner
-
-SPEC.md doesn't settle these, so the game is left as it was built.
-
-- **Should a half-played envelope be kept?** A reload, Back or choosing another envelope loses its dips without asking. Keeping them would mean saving each envelope's dips.
-- **Should a win from the post be kept?** Its stars are gone once the player moves on, even for Today's post. They could be saved by date.
-- **Should a hint go on from where the player is?** It only knows the collector's route. On envelope 2, after the bottom edge 3 deep, it says to undo, though one more dip wins at par. The alternative is a search on each hint, which is long on the last envelopes.
-- **Should a damaged link say so?** One such as `?post=5.` quietly opens the album instead.
-- **Should the game be playable by ear?** A screen reader hears each stamp's place and number, but not its size or its full glue.
-
 ## The rules
 
 These fill in what SPEC.md leaves open.
@@ -29,10 +19,26 @@ These fill in what SPEC.md leaves open.
 - It then clings with its full number again, even if it couldn't move.
 - The address takes a set number of wettings, whether or not a stamp is covering it. One more makes it run, and that dip has to be undone.
 - Only the stamps' places have to match the picture, and not their numbers. No envelope has two stamps of one design.
-- Par earns three stars, up to two over earns two, and any other finish earns one. The browser keeps the album's best scores. One that's killed can lose those of its last minute.
-- A hint follows the one route by which the picture was made.
+- Par earns three stars, up to two over earns two, and any other finish earns one.
+- A hint follows the one route by which the picture was made, even where another is shorter from where the player is.
 - Each stamp that a dip would move has its landing outlined in its own color.
 - A shortcut in the middle of a pull ends the pull, so letting go makes no dip.
+- The envelope's description gives each stamp's place, size, number and full glue, for a screen reader.
+- A link that has `post` or `envelope`, but names no envelope, opens the album's first unfinished one and says so. That stays until the player aims, uses a control under the basin or its shortcut, or goes to an envelope by a good link, as the album's buttons do.
+
+**What the browser keeps**
+
+- It keeps each envelope's dips, for the album and the post. The envelope comes back as it was left, even with its ink run, and with no animation or sound. Undo, Reset and Hint work on those dips. Undone dips and the aim aren't kept.
+- An envelope opens fresh if it was left won, if its kept dips are damaged, or if one isn't allowed. No score changes.
+- Playing one envelope never erases another's dips or score, even from a second tab. Two tabs on the same envelope each play their own game, and the one that changed last is kept.
+- It keeps the fewest dips for each envelope that has been won. The post's go by their number, apart from the album's, whose total is out of 72. The leaf shows the best stars so far, and the Today's post button shows today's.
+- The status says so if the browser refuses to keep the dips. A browser that's killed can lose the dips and scores of its last minute.
+
+**What must always hold**
+
+- A game that comes back is exactly what its dips, made legally from the start, would give. Leaving and returning never gains a dip, a wetting or a star.
+- No best score is ever lost, made worse or given to another envelope, including those that an earlier version saved.
+- Every envelope, picture, par and shared link stays as it is.
 
 ## What's proved
 

@@ -9,7 +9,7 @@ test "the first envelope has its stamp at the bottom, and its picture has it at 
   tab = open_game()
   expect tab.name_of(canvas())
     == "An envelope of 6 by 4 squares, addressed in columns 3 to 5 of row 2. "
-      + "Balloon at column 2, row 3, needs 1."
+      + "Balloon at column 2, row 3, 1 wide and 2 tall, needs 1 of 1."
   expect is_near(color_on_envelope(tab, 1.25, 3.55), balloon_gold)
   expect is_near(color_on_envelope(tab, 2.25, 3.55), bare_paper)
 

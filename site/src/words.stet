@@ -13,9 +13,14 @@ fn describe_place(stamp: Stamp) -> Text {
   "{stamp.design.title} at column {stamp.place.left + 1}, row {stamp.place.top + 1}"
 }
 
+fn describe_stamp(stamp: Stamp) -> Text {
+  "{describe_place(stamp)}, {stamp.place.width()} wide and {stamp.place.height()} tall, "
+    + "needs {stamp.soakings_left} of {stamp.glue}."
+}
+
 pub fn describe_envelope(envelope: Envelope) -> Text {
   (sheet, address) = (envelope.sheet, envelope.address)
-  stamps = envelope.stamps.map(stamp => " {describe_place(stamp)}, needs {stamp.soakings_left}.")
+  stamps = envelope.stamps.map(stamp => " {describe_stamp(stamp)}")
   "An envelope of {sheet.width()} by {sheet.height()} squares, addressed in columns "
     + "{address.left + 1} to {address.right} of row {address.top + 1}.{stamps.join("")}"
 }

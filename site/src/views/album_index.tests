@@ -73,17 +73,21 @@ test "a link that was shared still opens the same envelope and picture" {
   (seed, stamps, picture) = each(
     (
       "-5",
-      "Engine at column 1, row 5, needs 1. Crown at column 7, row 5, needs 2. "
-        + "Butterfly at column 7, row 1, needs 3. Zeppelin at column 2, row 4, needs 1. "
-        + "Balloon at column 1, row 2, needs 2.",
+      "Engine at column 1, row 5, 2 wide and 1 tall, needs 1 of 1. "
+        + "Crown at column 7, row 5, 1 wide and 1 tall, needs 2 of 2. "
+        + "Butterfly at column 7, row 1, 1 wide and 1 tall, needs 3 of 3. "
+        + "Zeppelin at column 2, row 4, 3 wide and 1 tall, needs 1 of 1. "
+        + "Balloon at column 1, row 2, 1 wide and 2 tall, needs 2 of 2.",
       "Engine at column 1, row 3. Crown at column 1, row 5. Butterfly at column 2, row 1. "
         + "Zeppelin at column 2, row 2. Balloon at column 1, row 1.",
     ),
     (
       "9223372036854775807",
-      "Tulip at column 1, row 1, needs 1. Volcano at column 5, row 1, needs 2. "
-        + "Engine at column 3, row 4, needs 3. Pear at column 6, row 5, needs 1. "
-        + "Anchor at column 1, row 5, needs 2.",
+      "Tulip at column 1, row 1, 1 wide and 2 tall, needs 1 of 1. "
+        + "Volcano at column 5, row 1, 2 wide and 1 tall, needs 2 of 2. "
+        + "Engine at column 3, row 4, 2 wide and 1 tall, needs 3 of 3. "
+        + "Pear at column 6, row 5, 1 wide and 1 tall, needs 1 of 1. "
+        + "Anchor at column 1, row 5, 1 wide and 1 tall, needs 2 of 2.",
       "Tulip at column 6, row 2. Volcano at column 6, row 1. Engine at column 6, row 4. "
         + "Pear at column 7, row 3. Anchor at column 1, row 4.",
     ),

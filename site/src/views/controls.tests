@@ -4,7 +4,8 @@ import ../helpers { aim, dip, open_game, stamps_of, status_of, tally_of, title_o
 with test_tabs
 
 // Envelope 4 has a Whale with glue 1 and an Engine with glue 2, and its address takes one wetting.
-const at_first = "Whale at column 4, row 2, needs 1. Engine at column 1, row 4, needs 2."
+const at_first = "Whale at column 4, row 2, 2 wide and 1 tall, needs 1 of 1. "
+  + "Engine at column 1, row 4, 2 wide and 1 tall, needs 2 of 2."
 
 test "the buttons aim a dip, and nothing changes until it's made" {
   tab = open_game(address: "/?envelope=4")
@@ -14,7 +15,9 @@ test "the buttons aim a dip, and nothing changes until it's made" {
     == "Top edge, 4 deep. Whale will float. Engine will soften. The address will get wet."
   expect stamps_of(tab) == at_first and tally_of(tab) == ["0", "2", "1"]
   tab.click("Dip 4 deep")
-  expect stamps_of(tab) == "Whale at column 4, row 4, needs 1. Engine at column 1, row 4, needs 1."
+  expect stamps_of(tab)
+    == "Whale at column 4, row 4, 2 wide and 1 tall, needs 1 of 1. "
+      + "Engine at column 1, row 4, 2 wide and 1 tall, needs 1 of 2."
   expect status_of(tab) == "1 of 2 stamps in place." and tally_of(tab) == ["1", "2", "0"]
   dip(tab, "Left", 1)
   expect status_of(tab) == "That's the picture, in 2 dips." and tab.is_disabled("Left")

@@ -26,8 +26,7 @@ pub fn hush() {
 
 pub fn accompany(plunge: Plunge, outcome: Outcome, is_animated: Bool) {
   if not @is_on { return }
-  if @audio is none and window.supports("AudioContext") { @audio = AudioContext() }
-  context = @audio else return
+  context = start_audio() else return
   volume = GainNode(context, gain: 0.13)
   volume.connect(context.destination)
   @output = volume
@@ -38,6 +37,29 @@ pub fn accompany(plunge: Plunge, outcome: Outcome, is_animated: Bool) {
   }
 
   for tone in tones { play(context, volume, tone) }
+}
+
+// A browser may suspend or close the audio at any time.
+fn start_audio() -> AudioContext? {
+  if (@audio is none or @audio?.state == :closed) and window.supports("AudioContext") {
+    @audio = AudioContext()
+  }
+
+  context = try @audio
+  if context.state != :running {
+    // The last dip's tones may still be waiting to play.
+    hush()
+    resume(context)
+  }
+
+  context
+}
+
+// If the browser refuses, the next dip asks again.
+action resume(context: AudioContext) {
+  restart if running
+
+  await context.resume() catch _ {}
 }
 
 fn bubble(at: F64, hertz: F64) -> Tone {

@@ -1,5 +1,5 @@
 import test_tabs { wait }
-import ./helpers { balloon_gold, bare_paper, color_on_envelope, dip, is_near, open_game }
+import ./helpers { balloon_gold, bare_paper, color_on_envelope, dip, is_near, open_game, status_of }
 
 with test_tabs
 
@@ -30,4 +30,13 @@ test "someone who asks for less motion sees the result straight away" {
   tab.set_reduced_motion(true)
   dip(tab, "Left", 2)
   expect is_near(color_on_envelope(tab, 2.25, 3.55), balloon_gold)
+}
+
+test "the status doesn't give the win away while the Balloon is under water" {
+  tab = open_game()
+  dip(tab, "Bottom", 2)
+  wait(1s)
+  expect not status_of(tab).contains("That's the picture")
+  tab.press("escape")
+  expect status_of(tab) == "That's the picture, in 1 dip."
 }

@@ -1,5 +1,7 @@
 import test_tabs { wait }
-import ./helpers { balloon_gold, bare_paper, color_on_envelope, dip, is_near, open_game, status_of }
+import ./helpers {
+  balloon_gold, bare_paper, canvas, color_on_envelope, dip, is_near, open_game, status_of,
+}
 
 with test_tabs
 
@@ -39,4 +41,29 @@ test "the status doesn't give the win away while the Balloon is under water" {
   expect not status_of(tab).contains("That's the picture")
   tab.press("escape")
   expect status_of(tab) == "That's the picture, in 1 dip."
+}
+
+test "each kind of result waits until its showing ends or is cut short" {
+  set_time_limit(120s)
+  (number, edge, depth, result_words) = each(
+    (1, "Bottom", 1, "0 of 1 stamp in place."),
+    (1, "Bottom", 2, "That's the picture, in 1 dip."),
+    (8, "Top", 4, "The ink has run, and the address can't be read."),
+  )
+  tab = open_game(address: "/?envelope={number}")
+  tab.set_frame_rate(4)
+  for ending in ["wait", "escape", "click"] {
+    dip(tab, edge, depth)
+
+    // No dip is shown in less than two seconds.
+    always(() => status_of(tab) == "Soaking…", () => wait(2s))
+    match ending {
+      "wait" => wait(2s)
+      "escape" => tab.press("escape")
+      else => tab.click(canvas())
+    }
+
+    expect status_of(tab) == result_words
+    tab.click("Undo")
+  }
 }

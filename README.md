@@ -21,6 +21,8 @@ These fill in what SPEC.md leaves open.
 - Only the stamps' places have to match the picture, and not their numbers. No envelope has two stamps of one design.
 - Par earns three stars, up to two over earns two, and any other finish earns one.
 - A hint follows the one route by which the picture was made, even where another is shorter from where the player is.
+- The status gives a dip's result only once the showing ends or is cut short.
+- A dip is heard unless the sound is muted, even if the browser had stopped the page's audio.
 - Each stamp that a dip would move has its landing outlined in its own color.
 - A shortcut in the middle of a pull ends the pull, so letting go makes no dip.
 - The envelope's description gives each stamp's place, size, number and full glue, for a screen reader.

@@ -47,6 +47,12 @@ pub fn title_of(tab: BrowserTab) -> Text { tab.texts(css(".leaf h2")).join("") }
 
 pub fn status_of(tab: BrowserTab) -> Text { tab.texts(css("#status")).join("") }
 
+// A dip's result only comes once its showing is over, so this cuts that short.
+pub fn result_of(tab: BrowserTab) -> Text {
+  tab.press("escape")
+  status_of(tab)
+}
+
 // The dips, the par and the address's wettings.
 pub fn tally_of(tab: BrowserTab) -> List<Text> { tab.texts(css(".tally dd")) }
 

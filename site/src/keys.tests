@@ -1,5 +1,5 @@
 import test_tabs { BrowserTab }
-import ./helpers { dip, open_game, point_at, pull, status_of, tally_of }
+import ./helpers { dip, open_game, point_at, pull, result_of, status_of, tally_of }
 
 with test_tabs
 
@@ -12,7 +12,7 @@ test "an envelope can be played with the keys alone" {
   press_each(tab, "right right left")
   expect status_of(tab) == "Left edge, 1 deep. Lighthouse will float."
   press_each(tab, "enter up up up space")
-  expect status_of(tab) == "That's the picture, in 2 dips."
+  expect result_of(tab) == "That's the picture, in 2 dips."
   for (name, dips) in [("z", "1"), ("y", "2"), ("ctrl+z", "1"), ("r", "0")] {
     tab.press(name)
     expect tally_of(tab)[0] == dips

@@ -55,8 +55,8 @@ test "each kind of result waits until its showing ends or is cut short" {
   for ending in ["wait", "escape", "click"] {
     dip(tab, edge, depth)
 
-    // No dip is shown in less than two seconds.
-    always(() => status_of(tab) == "Soaking…", () => wait(2s))
+    // The shortest of these showings takes 1.99 seconds.
+    always(() => status_of(tab) == "Soaking…", () => wait(1900ms))
     match ending {
       "wait" => wait(2s)
       "escape" => tab.press("escape")

@@ -1,7 +1,7 @@
 import test_tabs { BrowserTab }
 import ./helpers {
-  bare_paper, canvas, color_on_envelope, is_near, on_canvas, open_game, point_at, status_of,
-  tally_of,
+  bare_paper, canvas, color_on_envelope, is_near, on_canvas, open_game, point_at, result_of,
+  status_of, tally_of,
 }
 
 with test_tabs
@@ -13,7 +13,7 @@ test "the first envelope is solved just as its note says" {
   helpers.pull(tab, bottom_drop, (3.0, 2.2))
   expect status_of(tab) == "Bottom edge, 2 deep. Balloon will float."
   tab.pointer_up()
-  expect status_of(tab) == "That's the picture, in 1 dip."
+  expect result_of(tab) == "That's the picture, in 1 dip."
 }
 
 test "a drop keeps its edge wherever it's pulled, and the water is drawn up to its line" {

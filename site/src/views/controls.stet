@@ -1,6 +1,7 @@
 // The bar under the basin.
 import icons { Icon }
 import ../game
+import ../playback
 import ../rules/grid { Edge }
 import ../words
 
@@ -41,6 +42,8 @@ view Status() {
       } else if game.aim is some(dip) {
         if game.hint is not none { "Try this: " }
         {words.forecast(game.attempt.envelope(), dip)}
+      } else if playback.showing is not none {
+        "Soaking…"
       } else {
         {words.progress(game.attempt)}
       }

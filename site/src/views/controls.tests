@@ -1,5 +1,5 @@
 import test_tabs { css }
-import ../helpers { aim, dip, open_game, stamps_of, status_of, tally_of, title_of }
+import ../helpers { aim, dip, open_game, result_of, stamps_of, status_of, tally_of, title_of }
 
 with test_tabs
 
@@ -18,9 +18,9 @@ test "the buttons aim a dip, and nothing changes until it's made" {
   expect stamps_of(tab)
     == "Whale at column 4, row 4, 2 wide and 1 tall, needs 1 of 1. "
       + "Engine at column 1, row 4, 2 wide and 1 tall, needs 1 of 2."
-  expect status_of(tab) == "1 of 2 stamps in place." and tally_of(tab) == ["1", "2", "0"]
+  expect result_of(tab) == "1 of 2 stamps in place." and tally_of(tab) == ["1", "2", "0"]
   dip(tab, "Left", 1)
-  expect status_of(tab) == "That's the picture, in 2 dips." and tab.is_disabled("Left")
+  expect result_of(tab) == "That's the picture, in 2 dips." and tab.is_disabled("Left")
 }
 
 test "another edge starts from one square deep, and going past the far side cancels" {
@@ -43,7 +43,7 @@ test "one wetting too many stops the game until it's undone" {
   tab = open_game(address: "/?envelope=4")
   dip(tab, "Right", 2)
   dip(tab, "Right", 2)
-  expect status_of(tab) == "The ink has run, and the address can't be read."
+  expect result_of(tab) == "The ink has run, and the address can't be read."
   expect tally_of(tab) == ["2", "2", "Too wet"] and tab.is_disabled("Top")
   tab.click("Undo")
   expect tally_of(tab) == ["1", "2", "0"] and tab.is_enabled("Top")
@@ -82,5 +82,5 @@ test "a hint says how far to go back, and from there aims the collector's next d
   tab.press("h")
   expect status_of(tab) == "Try this: Left edge, 1 deep. Engine will float."
   tab.press("enter")
-  expect status_of(tab) == "That's the picture, in 2 dips." and tab.is_disabled("Hint")
+  expect result_of(tab) == "That's the picture, in 2 dips." and tab.is_disabled("Hint")
 }

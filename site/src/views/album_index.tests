@@ -42,6 +42,14 @@ test "choosing another envelope opens it, and choosing the open one keeps its di
   expect title_of(tab) == "Invisible Ink" and tally_of(tab) == ["0", "6", "0"]
 }
 
+test "the album's last title and par are in sight at 1280 by 800" {
+  tab = open_game()
+  tab.resize(1280, 800)
+  tab.click("Album")
+  (sheet, last) = (tab.bounding_box(css(".album")), tab.bounding_box(css("li:last-child small")))
+  expect last.y + last.height <= sheet.y + sheet.height
+}
+
 test "the whole album can be played through, for every star" {
   set_time_limit(600s)
   tab = open_game()

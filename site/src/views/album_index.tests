@@ -50,6 +50,29 @@ test "the album's last title and par are in sight at 1280 by 800" {
   expect last.y + last.height <= sheet.y + sheet.height
 }
 
+test "from 1280 by 800 up, all of the album shows without scrolling, with stars or without" {
+  set_time_limit(120s)
+  finished = each(0, 24)
+  tab = open_game()
+  tab.set_frame_rate(1)
+  scores = List.filled_by(finished, i => "[{i + 1},8]").join(",")
+  tab.store(:local, "scores", "\{\"fewest_dips\":[{scores}]}")
+  tab.click("Album")
+  expect tab.count(css(".pages button")) == 24 and tab.count(css(".pages .stars")) == finished
+  for (width, height) in [(1280, 800), (1280, 860), (1280, 1024), (1440, 900), (2560, 800)] {
+    tab.resize(width, height)
+    sheet = tab.bounding_box(css(".album"))
+    expect 0.0 <= sheet.y and sheet.y + sheet.height <= F64(height)
+
+    // There's room for the sheet's margin too, or it would still scroll.
+    for box in tab.bounding_boxes(css(".album header, .album button")) {
+      expect sheet.y + 24.0 <= box.y and box.y + box.height <= sheet.y + sheet.height - 24.0
+    }
+
+    expect not tab.overflows_horizontally(css(".album"))
+  }
+}
+
 test "the whole album can be played through, for every star" {
   set_time_limit(600s)
   tab = open_game()

@@ -16,3 +16,8 @@
 .pages button[aria-current] { box-shadow: inset 0 0 0 2px var(--gilt) }
 .pages small, #stars { color: var(--sepia) }
 .pages .stars { color: #96660a; letter-spacing: 0.15em }
+
+/* With six to a row, the pictures shrink until all four rows fit. The rest takes about 420px. */
+@media (min-width: 1140px) {
+  .pages :global(.picture) { max-width: max(100px, (100dvh - 420px) / 4 * 7 / 5); margin-inline: auto }
+}

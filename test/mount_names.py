@@ -54,5 +54,15 @@ def check_names(tab, where):
 
 with open_tab() as tab:
     tab.call("Page.addScriptToEvaluateOnNewDocument", source=WATCH_TEXT)
-    tab.visit("/?envelope=24")
-    check_names(tab, "envelope 24")
+    still = [{"name": "prefers-reduced-motion", "value": "reduce"}]
+    tab.call("Emulation.setEmulatedMedia", features=still)
+
+    # The hints lead along each envelope's route, to its picture.
+    for link in [f"envelope={number}" for number in range(1, 25)] + ["post=3", "post=5"]:
+        tab.visit(f"/?{link}")
+        check_names(tab, link)
+        while not tab.run("!!document.querySelector('.verdict')"):
+            tab.click("Hint")
+            tab.let_frames_pass()
+            tab.run("document.querySelector('#dip').click()")
+            check_names(tab, f"{link}, on its route")

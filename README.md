@@ -23,6 +23,7 @@ These fill in what SPEC.md leaves open.
 - A hint follows the one route by which the picture was made, even where another is shorter from where the player is.
 - The status gives a dip's result only once the showing ends or is cut short.
 - A dip is heard unless the sound is muted, even if the browser had stopped the page's audio.
+- At rest, an unfilled mount's dashes show even over a stamp, but never over a number. Its name is on its largest uncovered part, or is left out if it has none.
 - Each stamp that a dip would move has its landing outlined in its own color.
 - A shortcut in the middle of a pull ends the pull, so letting go makes no dip.
 - The envelope's description gives each stamp's place, size, number and full glue, for a screen reader.

@@ -1,7 +1,9 @@
 // Draws the envelope, which collectors call a cover. The pen's origin is its top left corner.
 import browser
+import ../rules/grid { Rect }
 import ../rules/letter { Letter }
 import ../rules/stamp { Stamp }
+import ../stage/mount { uncovered_part }
 import ../stage/pose { Pose }
 import ./address { draw_address }
 import ./album_page { draw_ruling }
@@ -21,12 +23,17 @@ pub fn draw_cover(pen: Pen, letter: Letter, pose: Pose) {
 
   draw_ruling(pen, envelope.sheet, "#7a5a2a30")
   draw_address(pen, letter.address, Area(envelope.address), pose.wettings, envelope.ink)
-  for stamp in letter.puzzle.picture() { draw_mount(pen, stamp) }
+  places = pose.stamps.map(posed => posed.stamp.place)
+  for stamp in letter.puzzle.picture() { draw_mount(pen, stamp, places) }
 }
 
 pub fn draw_stamps(pen: Pen, letter: Letter, pose: Pose) {
   for posed in pose.stamps.sorted_by(it => it.stamp.is_loose()) {
     draw_stamp(pen, posed.stamp.design, posed.area, lift: posed.lift)
+  }
+
+  draw_covered_mounts(pen, letter, pose)
+  for posed in pose.stamps {
     draw_number(pen, posed.stamp, posed.area)
     if posed.lift == 0.0 and letter.puzzle.is_in_place(posed.stamp) { draw_tick(pen, posed.area) }
   }
@@ -60,14 +67,42 @@ fn draw_paper(pen: Pen, sheet: Area) {
 }
 
 // A mount marks where the picture has a stamp.
-fn draw_mount(pen: Pen, stamp: Stamp) {
-  (area, color) = (Area(stamp.place).inset(8.0), color_of(stamp.design))
-  (x, y) = area.middle()
-  fill(pen, area.path(radius: 4.0), "{color}26")
-  write(pen, stamp.design.title, x, y, "italic bold 16px {serif}", color)
+fn draw_mount(pen: Pen, stamp: Stamp, covered: [Rect]) {
+  color = color_of(stamp.design)
+  fill(pen, mount_outline(stamp), "{color}26")
+  if uncovered_part(stamp.place, covered) is some(part) {
+    (x, y) = Area(part).middle()
+    write(pen, stamp.design.title, x, y, "italic bold 16px {serif}", color)
+  }
+
+  draw_dashes(pen, stamp, color, 2.5)
+}
+
+// An unfilled mount's dashes go on over any stamp that covers it, with a pale edge to set them off.
+// They fade while the envelope is in the tongs.
+fn draw_covered_mounts(pen: Pen, letter: Letter, pose: Pose) {
+  covered = Path2D()
+  for posed in pose.stamps { covered.add_path(posed.area.path()) }
+  layer(pen, () => {
+    pen.clip(covered)
+    pen.global_alpha = 1.0 - pose.grip
+    for stamp in letter.puzzle.picture() {
+      if pose.stamps.any(it => it.stamp.design == stamp.design and it.stamp.place == stamp.place) {
+        continue
+      }
+
+      draw_dashes(pen, stamp, "#fffaee", 5.5)
+      draw_dashes(pen, stamp, color_of(stamp.design), 2.5)
+    }
+  })
+}
+
+fn mount_outline(stamp: Stamp) -> Path2D { Area(stamp.place).inset(8.0).path(radius: 4.0) }
+
+fn draw_dashes(pen: Pen, stamp: Stamp, color: Str, width: F64) {
   layer(pen, () => {
     pen.set_line_dash([8, 7])
-    stroke(pen, area.path(radius: 4.0), color, 2.5)
+    stroke(pen, mount_outline(stamp), color, width)
   })
 }
 

@@ -11,11 +11,38 @@ pub type Hint = dip(Dip) | undo(count: Int)
 
 pub type Attempt { pub readonly puzzle: Puzzle, pub readonly trail: Trail }
   claim @trail.start() == @puzzle.route.start()
+  // No dip comes after the picture has been made.
+  claim every made in 0..@trail.dips.size {
+    places_of(@trail.envelopes[made].stamps) != places_of(@puzzle.picture())
+  }
 
 pub fn Attempt.new(puzzle: Puzzle) -> Attempt {
   claim result.puzzle == puzzle and result.trail.dips.is_empty()
 
   Attempt { puzzle, trail: Trail(puzzle.route.start()) }
+}
+
+// Returns none if one of the dips isn't allowed when its turn comes.
+pub fn Attempt.replayed(puzzle: Puzzle, dips: [Dip]) -> Attempt? {
+  claim if result is some(attempt) { attempt.puzzle == puzzle and attempt.trail.dips == dips }
+  claim every played: Attempt {
+    if played.puzzle == puzzle and played.trail.dips == dips { result == played }
+  }
+
+  var attempt = Attempt(puzzle)
+  for made, dip in dips {
+    invariant attempt.puzzle == puzzle and attempt.trail.dips == dips[..made]
+    invariant every played: Attempt {
+      if played.puzzle == puzzle and played.trail.dips == dips {
+        every at in 0..=made { attempt.trail.envelopes[at] == played.trail.envelopes[at] }
+      }
+    }
+
+    if not attempt.allows(dip) { return none }
+    attempt.dip(dip)
+  }
+
+  attempt
 }
 
 pub fn Attempt.envelope(self) -> read Envelope {

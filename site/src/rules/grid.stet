@@ -1,5 +1,6 @@
 // An envelope is ruled into squares, which are counted from its top left corner as it's read.
 // Dipping turns it, so "up" in this file always means away from the edge that's in the water.
+import json { Json }
 
 pub table Edge | label: Str {
   left         | "Left"
@@ -7,9 +8,11 @@ pub table Edge | label: Str {
   bottom       | "Bottom"
   right        | "Right"
 }
+Edge is Json
 
 // A move: which edge goes into the water, and by how many squares.
 pub data Dip { edge: Edge, depth: Int }
+Dip is Json
 
 // The squares between four of the ruled lines.
 pub data Rect { left: Int, top: Int, right: Int, bottom: Int } where left < right and top < bottom

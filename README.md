@@ -35,7 +35,7 @@ These fill in what SPEC.md leaves open.
 - An envelope opens fresh if it was left won, if its kept dips are damaged, or if one isn't allowed. No score changes.
 - Playing one envelope never erases another's dips or score, even from a second tab. Two tabs on the same envelope each play their own game, and the one that changed last is kept.
 - It keeps the fewest dips for each envelope that has been won. The post's go by their number, apart from the album's, whose total is out of 72. The leaf shows the best stars so far, and the Today's post button shows today's.
-- The status says so if the browser refuses to keep the dips. A browser that's killed can lose the dips and scores of its last minute.
+- The status says so if the browser refuses to keep the dips, and that envelope then opens fresh. A browser that's killed can lose the dips and scores of its last minute.
 
 **What must always hold**
 

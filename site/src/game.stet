@@ -2,6 +2,7 @@
 import locale
 import router
 import extra/undo { History }
+import ./bookmarks
 import ./collection
 import ./playback
 import ./rules/attempt { Attempt, Hint }
@@ -16,8 +17,12 @@ live wanted = read_address() else @default_source
 
 pub var source = @wanted
 pub var letter = @source.letter()
-pub var attempt = Attempt(@letter.puzzle)
-pub var history = empty_history()
+pub var attempt = bookmarks.reopen(@source, @letter.puzzle)
+pub var history = history_of(@attempt)
+
+// Whether the player has changed the attempt since it was opened, and if the browser kept that.
+pub type Changes = untouched | kept | refused
+pub var changes = Changes.untouched
 
 // The dip that the player is thinking of. It's always one that the attempt allows.
 pub var aim: Dip? = none
@@ -31,7 +36,20 @@ tested claim @history.can_undo() == (@attempt.dip_count() > 0)
 tested claim if @aim is some(aimed) { @attempt.allows(aimed) }
 
 // Reset and the hints count on undoing every dip, so the history mustn't forget its oldest.
-fn empty_history() -> History<Attempt> { History<Attempt>.new(max_steps: Size.largest()) }
+fn history_of(attempt: Attempt) -> History<Attempt> {
+  var steps = History<Attempt>.new(max_steps: Size.largest()), earlier = Attempt(attempt.puzzle)
+  for made in attempt.trail.dips {
+    steps.record(earlier)
+    earlier.dip(made)
+  }
+
+  steps
+}
+
+// This is only for a real change, since another tab may have played the same envelope further.
+fn keep_dips() {
+  @changes = if bookmarks.keep(@source, @attempt) { :kept } else { :refused }
+}
 
 fn read_address() -> Source? {
   if router.query("post")?.to_int() is some(seed) { return :post(seed) }
@@ -59,8 +77,9 @@ task follow_address {
   if @wanted == @source { return }
   @source = @wanted
   @letter = @source.letter()
-  @attempt = Attempt(@letter.puzzle)
-  @history.clear()
+  @attempt = bookmarks.reopen(@source, @letter.puzzle)
+  @history = history_of(@attempt)
+  @changes = :untouched
   aim_at(none)
 }
 
@@ -82,6 +101,7 @@ pub fn dip() {
   plunge = Plunge(@attempt.envelope(), aimed)
   @history.record(@attempt)
   @attempt.dip(aimed)
+  keep_dips()
   aim_at(none)
   playback.show(plunge)
   sound.accompany(plunge, @attempt.outcome(), not playback.prefers_stillness())
@@ -97,17 +117,21 @@ pub fn ask_for_hint() {
 }
 
 pub fn undo() {
-  @history.undo(edit @attempt)
+  if @history.undo(edit @attempt) { keep_dips() }
   aim_at(none)
 }
 
 pub fn redo() {
-  @history.redo(edit @attempt)
+  if @history.redo(edit @attempt) { keep_dips() }
   aim_at(none)
 }
 
 // This undoes every dip, so Redo can bring them back.
 pub fn start_over() {
-  while @history.can_undo() { @history.undo(edit @attempt) }
+  if @history.can_undo() {
+    while @history.can_undo() { @history.undo(edit @attempt) }
+    keep_dips()
+  }
+
   aim_at(none)
 }

@@ -46,6 +46,7 @@ view Status() {
         "Soaking…"
       } else {
         {words.progress(game.attempt)}
+        if game.changes == :refused { " This browser won't keep your dips." }
       }
     </span>
   </p>

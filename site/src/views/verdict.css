@@ -35,6 +35,9 @@
 .postmark strong { border-top: 1px solid; font-size: 1.05em; text-transform: uppercase }
 .postmark.returned { color: var(--red-ink) }
 
+/* An envelope that was left with its ink run comes back with the slip already on it. */
+.still, .still .postmark { animation: none }
+
 @keyframes arrive { from { opacity: 0; translate: 0 20px } }
 @keyframes strike { from { opacity: 0; scale: 2.2 } }
 

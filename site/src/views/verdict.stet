@@ -15,6 +15,7 @@ pub view Verdict() {
 view Slip(children: view()) {
   <section
     class="verdict light"
+    class.still={game.changes == :untouched}
     aria-label="Result"
     on.keydown={if event.repeat and event.key == " " { event.prevent_default() }}
   >

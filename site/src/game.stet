@@ -14,6 +14,11 @@ import ./stage/plunge { Plunge }
 // This is fixed when the page opens, so that finishing an envelope doesn't whisk it away.
 var default_source = collection.first_unfinished()
 live wanted = read_address() else @default_source
+live is_link_damaged =
+  read_address() is none and ["post", "envelope"].any(name => router.query(name) is not none)
+
+// Whether the status is still saying that the link led nowhere.
+pub var has_link_notice = @is_link_damaged
 
 pub var source = @wanted
 pub var letter = @source.letter()
@@ -47,8 +52,9 @@ fn history_of(attempt: Attempt) -> History<Attempt> {
 }
 
 // This is only for a real change, since another tab may have played the same envelope further.
-fn keep_dips() {
+fn note_change() {
   @changes = if bookmarks.keep(@source, @attempt) { :kept } else { :refused }
+  @has_link_notice = false
 }
 
 fn read_address() -> Source? {
@@ -83,11 +89,18 @@ task follow_address {
   aim_at(none)
 }
 
+task follow_link {
+  restart on @is_link_damaged
+
+  @has_link_notice = @is_link_damaged
+}
+
 // Everything that the player does comes through here, and none of it waits for an animation.
 pub fn aim_at(dip: Dip?) {
   playback.cut_short()
   @hint = none
   @aim = if dip is some(chosen) and @attempt.allows(chosen) { chosen } else { none }
+  if @aim is not none { @has_link_notice = false }
 }
 
 // Each call goes one square deeper, until one at the far side cancels the aim.
@@ -101,7 +114,7 @@ pub fn dip() {
   plunge = Plunge(@attempt.envelope(), aimed)
   @history.record(@attempt)
   @attempt.dip(aimed)
-  keep_dips()
+  note_change()
   aim_at(none)
   playback.show(plunge)
   sound.accompany(plunge, @attempt.outcome(), not playback.prefers_stillness())
@@ -114,15 +127,16 @@ pub fn ask_for_hint() {
   found = @attempt.hint()
   aim_at(if found is some(:dip(next)) { next } else { none })
   @hint = found
+  @has_link_notice = false
 }
 
 pub fn undo() {
-  if @history.undo(edit @attempt) { keep_dips() }
+  if @history.undo(edit @attempt) { note_change() }
   aim_at(none)
 }
 
 pub fn redo() {
-  if @history.redo(edit @attempt) { keep_dips() }
+  if @history.redo(edit @attempt) { note_change() }
   aim_at(none)
 }
 
@@ -130,7 +144,7 @@ pub fn redo() {
 pub fn start_over() {
   if @history.can_undo() {
     while @history.can_undo() { @history.undo(edit @attempt) }
-    keep_dips()
+    note_change()
   }
 
   aim_at(none)

@@ -44,6 +44,8 @@ view Status() {
         {words.forecast(game.attempt.envelope(), dip)}
       } else if playback.showing is not none {
         "Soaking…"
+      } else if game.has_link_notice {
+        "That link doesn't lead to an envelope, so here is one from your album."
       } else {
         {words.progress(game.attempt)}
         if game.changes == :refused { " This browser won't keep your dips." }

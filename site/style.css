@@ -82,6 +82,7 @@ main { grid-area: main; display: grid; grid-template: minmax(0, 1fr) auto / minm
 .leaf figcaption { margin-top: 4px; color: var(--sepia); font-size: 0.95rem; font-style: italic }
 .note { font-size: 1.1rem; line-height: 1.4; text-wrap: pretty }
 .leaf hgroup p, .tally dt { color: var(--sepia); font-size: 0.75rem; letter-spacing: 0.12em; text-transform: uppercase }
+.best .stars { font-size: 1.4em; line-height: 1 }
 .tally { display: flex; justify-content: space-around; gap: 12px; padding: 12px 0; border-block: 1px solid var(--gilt) }
 .tally div { display: block }
 .tally dd { margin: 0; font-size: 1.7rem; line-height: 1.2 }

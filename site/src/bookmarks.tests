@@ -1,7 +1,7 @@
 import test_tabs { BrowserTab, css, wait }
 import ./helpers {
-  aim, balloon_gold, color_on_envelope, dip, is_near, open_game, result_of, stamps_of, status_of,
-  tally_of,
+  aim, balloon_gold, best_of, color_on_envelope, dip, is_near, open_game, result_of, stamps_of,
+  status_of, tally_of,
 }
 
 with test_tabs
@@ -23,7 +23,7 @@ test "a reload keeps the dips, and a won envelope opens fresh" {
   dip(tab, "Top", 1)
   expect result_of(tab) == "That's the picture, in 4 dips."
   tab.reload()
-  expect tally_of(tab) == ["0", "4", "1"]
+  expect tally_of(tab) == ["0", "4", "1"] and best_of(tab) == "★★★"
 }
 
 test "each envelope comes back as it was left, without its undone dips" {

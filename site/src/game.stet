@@ -118,9 +118,7 @@ pub fn dip() {
   aim_at(none)
   playback.show(plunge)
   sound.accompany(plunge, @attempt.outcome(), not playback.prefers_stillness())
-  if @attempt.outcome() == :matched and @source is :album(number) {
-    collection.record(number, @attempt)
-  }
+  if @attempt.outcome() == :matched { collection.record(@source, @attempt) }
 }
 
 pub fn ask_for_hint() {

@@ -53,6 +53,9 @@ pub fn result_of(tab: BrowserTab) -> Text {
   status_of(tab)
 }
 
+// The stars on the leaf, or "" if it has none.
+pub fn best_of(tab: BrowserTab) -> Text { tab.texts(css(".leaf .stars")).join("") }
+
 // The dips, the par and the address's wettings.
 pub fn tally_of(tab: BrowserTab) -> List<Text> { tab.texts(css(".tally dd")) }
 

@@ -15,7 +15,8 @@ pub fn Grade.new(dips: Int, par: Int) -> Grade {
 
 pub fn Grade.star_row(self) -> Text { "★".repeat(@stars) + "☆".repeat(3 - @stars) }
 
-// The fewest dips in which the player has finished each envelope of the album, by its number.
+// The fewest dips in which the player has finished each envelope, by its number. The album and the
+// post have one of these each.
 pub type Scores { pub readonly fewest_dips: Map<Int, Int> = Map() }
 pub Scores is Json
 

@@ -15,7 +15,6 @@
 .row button:hover, .pages button:hover { background: #b8954f33 }
 .pages button[aria-current] { box-shadow: inset 0 0 0 2px var(--gilt) }
 .pages small, #stars { color: var(--sepia) }
-.pages .stars { color: #96660a; letter-spacing: 0.15em }
 
 /* With six to a row, the pictures shrink until all four rows fit. The rest takes about 420px. */
 @media (min-width: 1140px) {

@@ -6,6 +6,7 @@ import ../game
 import ../rules/album
 import ../rules/source { Number, Source }
 import ./picture { Picture }
+import ./stars { Stars }
 
 pub view AlbumIndex(on.close) {
   fn choose(source: Source) {
@@ -22,7 +23,9 @@ pub view AlbumIndex(on.close) {
       </button>
     </header>
     <div class="row">
-      <button on.click={choose(game.todays_post())}><Icon name={icons.mail}/>"Today's post"</button>
+      <button on.click={choose(game.todays_post())}>
+        <Icon name={icons.mail}/>"Today's post"<TodaysStars/>
+      </button>
       <button on.click={choose(game.lucky_dip())}><Icon name={icons.dices}/>"Lucky dip"</button>
     </div>
     <ol class="pages">
@@ -33,9 +36,24 @@ pub view AlbumIndex(on.close) {
   </dialog.Dialog>
 }
 
+view TodaysStars() {
+  var today = game.todays_post()
+  live grade = collection.grade_of(@today)
+
+  // The album may be left open past midnight.
+  task follow_date {
+    loop {
+      await sleep(1s)
+      if game.todays_post() != @today { @today = game.todays_post() }
+    }
+  }
+
+  if @grade is some(earned) { <Stars grade={earned}/> }
+}
+
 view Thumbnail(number: Number, on.choose) {
   letter = album.letters[number - 1]
-  grade = collection.grade_of(number)
+  grade = collection.grade_of(:album(number))
 
   <button
     class="plain"
@@ -51,7 +69,7 @@ view Thumbnail(number: Number, on.choose) {
     />
     <span>"{number}. {letter.title}"</span>
     if grade is some(earned) {
-      <small class="stars" role="img" aria-label={earned.label}>{earned.star_row()}</small>
+      <Stars grade={earned}/>
     } else {
       <small>"Par {letter.puzzle.par()}"</small>
     }

@@ -1,13 +1,18 @@
 // The leaf of the album that lies open beside the basin.
+import ../collection
 import ../game
+import ../playback
+import ../rules/scores { Grade }
 import ../words
 import ./picture { Picture }
+import ./stars { Stars }
 
 pub view AlbumLeaf() {
   <aside class="leaf light" aria-label="Album page">
     <hgroup>
       <p>{game.source.heading()}</p>
       <h2>{game.letter.title}</h2>
+      <BestStars key={game.source.heading()}/>
     </hgroup>
     <figure>
       <Picture
@@ -22,6 +27,23 @@ pub view AlbumLeaf() {
     <Tally/>
     <p class="note">{game.letter.note}</p>
   </aside>
+}
+
+view BestStars() {
+  live fewest = collection.fewest_dips(game.source)
+  var shown = @fewest
+
+  // A win is saved at once, but its stars mustn't give it away while the dip is being shown.
+  task follow_scores {
+    run while playback.showing is none
+    restart on @fewest
+
+    @shown = @fewest
+  }
+
+  if @shown is some(dips) {
+    <p class="best">"Best so far "<Stars grade={Grade(dips, game.letter.puzzle.par())}/></p>
+  }
 }
 
 view Tally() {

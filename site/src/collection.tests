@@ -1,0 +1,118 @@
+import clock { FakeClock }
+import test_tabs { BrowserTab, css, wait }
+import ./helpers { best_of, dip, open_game, result_of, tally_of }
+import ./rules/sketch { read_dips }
+
+with test_tabs
+
+const todays_button = ".album .row button:first-child"
+
+fn play(tab: BrowserTab, dips: Str) {
+  for next in read_dips(dips) else panic("unreadable") { dip(tab, next.edge.label, next.depth) }
+  expect result_of(tab).starts_with("That's the picture")
+}
+
+fn follow_hints(tab: BrowserTab) {
+  while tab.is_enabled("Hint") {
+    tab.press("h")
+    tab.press("enter")
+  }
+}
+
+fn todays_stars(tab: BrowserTab) -> Text { tab.texts(css("{todays_button} .stars")).join("") }
+
+test "a win from the post is kept by its number, apart from the album" {
+  tab = open_game(address: "/?post=5")
+  expect best_of(tab) == ""
+  play(tab, "left 1, right 2, bottom 4, right 6")
+  tab.reload()
+  expect best_of(tab) == "★★★" and tab.stored(:local, "post_scores") == `{"fewest_dips":[[5,4]]}`
+  tab.click("Album")
+  expect tab.texts(css(".pages li"))[4] == "5. Caught Underneath Par 2"
+  expect tab.texts(css("#stars")) == ["0 of 72 stars"] and todays_stars(tab) == ""
+  tab.click(css(".pages li:nth-child(5) button"))
+  expect best_of(tab) == ""
+  tab.back()
+  expect best_of(tab) == "★★★"
+}
+
+// A minute before the end of 9 January 2027.
+fn late_evening() -> FakeClock { FakeClock { ms: 1_799_539_140_000 } }
+
+test "the button for today's post has its best stars, until the next day"
+    with Clock = late_evening() {
+  set_time_limit(120s)
+  tab = open_game()
+  tab.set_frame_rate(1)
+  tab.click("Album")
+  in_five = "left 2, top 2, right 3, right 1, right 2"
+  for (dips, stars) in [
+    ("left 1, {in_five}", "★★☆"),
+    (in_five, "★★★"),
+    ("left 1, {in_five}", "★★★"),
+  ] {
+    tab.click(css(todays_button))
+    expect tab.address() == "/?post=20270109" and tally_of(tab)[1] == "5"
+    tab.press("r")
+    play(tab, dips)
+    tab.click("Album")
+    expect todays_stars(tab) == stars and best_of(tab) == stars
+  }
+
+  wait(62s)
+  expect todays_stars(tab) == ""
+  tab.reload()
+  expect best_of(tab) == "★★★"
+  tab.click("Album")
+  expect todays_stars(tab) == ""
+}
+
+test "the leaf has a score from before, and shows a better one only once its dip has been shown" {
+  tab = open_game(address: "/?envelope=1")
+  tab.store(:local, "scores", `{"fewest_dips":[[1,4]]}`)
+  dip(tab, "Bottom", 2)
+  wait(1s)
+  expect best_of(tab) == "★☆☆"
+  wait(2s)
+  expect best_of(tab) == "★★★"
+  tab.click("Next envelope")
+  expect best_of(tab) == ""
+}
+
+test "posts whose numbers are long and nearly the same keep their own scores" {
+  tab = open_game(address: "/?post=9223372036854775807")
+  follow_hints(tab)
+  tab.reload()
+  expect best_of(tab) == "★★★"
+  tab.visit("/?post=9223372036854775806")
+  expect best_of(tab) == ""
+}
+
+test "tabs that play by turns keep every envelope's dips and score" {
+  set_time_limit(120s)
+  tabs =
+    ["post=3", "post=5", "envelope=3", "envelope=5"].map(link => open_game(address: "/?{link}"))
+  for tab in tabs {
+    tab.set_frame_rate(1)
+    for key in ["h", "enter"] { tab.press(key) }
+  }
+
+  for tab in tabs {
+    tab.reload()
+    expect tally_of(tab)[0] == "1" and best_of(tab) == ""
+    follow_hints(tab)
+  }
+
+  for tab in tabs {
+    tab.reload()
+    expect tally_of(tab)[0] == "0" and best_of(tab) == "★★★"
+  }
+}
+
+test "a win from the post keeps the scores that this tab hasn't heard of" {
+  tab = open_game(address: "/?post=5")
+  tab.store(:local, "post_scores", `{"fewest_dips":[[-7,6],[5,9]]}`, is_heard: false)
+  follow_hints(tab)
+  expect tab.stored(:local, "post_scores") == `{"fewest_dips":[[-7,6],[5,4]]}`
+  expect tab.stored(:local, "scores") is none
+}

@@ -2,7 +2,7 @@
 
 A puzzle on a canvas. Dip an envelope in warm water to float its stamps into the layout that the album shows, in few dips, and without washing the address away.
 
-Pull a drop in from any edge, and let go to dip. The buttons do the same, and so do the arrow keys and Enter. You see what a dip will do before you make it, and Undo and Hint are free. The album has 24 envelopes, of which the first six teach the rules. Today's post and Lucky dip make up more, and each has a link that gives a friend the same one.
+Pull a drop in from any edge, and let go to dip. The buttons do the same, and so do the arrow keys and Enter. You see what a dip will do before you make it, and Undo and Hint are free. The album has 24 envelopes, of which the first six teach the rules. Today's post and Lucky dip make up more, and each has a link that gives a friend the same one. The browser keeps your best scores, and any envelope that you leave half played.
 
 It's written in Stet, whose pages are experimental. It has only been tried in Chromium.
 
@@ -34,8 +34,8 @@ These fill in what SPEC.md leaves open.
 - It keeps each envelope's dips, for the album and the post. The envelope comes back as it was left, even with its ink run, and with no animation or sound. Undo, Reset and Hint work on those dips. Undone dips and the aim aren't kept.
 - An envelope opens fresh if it was left won, if its kept dips are damaged, or if one isn't allowed. No score changes.
 - Playing one envelope never erases another's dips or score, even from a second tab. Two tabs on the same envelope each play their own game, and the one that changed last is kept.
-- It keeps the fewest dips for each envelope that has been won. The post's go by their number, apart from the album's, whose total is out of 72. The leaf shows the best stars so far, and the Today's post button shows today's.
-- The status says so if the browser refuses to keep the dips, and that envelope then opens fresh. A browser that's killed can lose the dips and scores of its last minute.
+- It keeps the fewest dips for each envelope that has been won. The post's go by their number, apart from the album's, whose total is out of 72. The leaf shows the best stars so far, and the Today's post button shows today's. A win's stars reach the leaf when its showing ends.
+- The status says so if the browser refuses to keep the dips, and that envelope then opens fresh. A browser that's killed can lose the dips and scores of its last minute. It has no lock on its storage, so of two wins that two tabs save within a few milliseconds, one may be lost.
 
 **What must always hold**
 
@@ -66,6 +66,15 @@ These hold for every envelope and every dip, provided that the call returns. A d
 - There's a hint until the game is won. It's either the dip that the collector made from there, which is allowed, or the fewest dips to undo to get back on the collector's route.
 - Stars follow the rule above. A score is only recorded for a win, which relies on Stet's experimental model of a page. Adding one to the scores never loses an earlier one, makes it worse, or changes another envelope's. Saving them is only tested.
 
+**Coming back**
+
+- A game that's written down as text and read back is exactly the game that was left, even with its ink run. One that was won comes back fresh.
+- Whatever the text holds, the game that it gives has all of its dips or none, made legally from the start, and no dips that win. Storing that text under the right envelope, after each change, is only tested.
+
+**A mount**
+
+- The part of a mount that's chosen for its name is inside the mount, and clear of the stamps that it's given. That there's a name whenever there's room, and that it fits, are only tested.
+
 The proofs stop there. None says what the page draws, or which dip a gesture makes.
 
 ## What's only tested
@@ -73,16 +82,18 @@ The proofs stop there. None says what the page draws, or which dip a gesture mak
 - That the album's pars are the fewest dips possible. A plain search, which is separate from the post's, checks all 24 in full. It also checks some envelopes from the post.
 - That none of the first six envelopes can be done at par without the rule that it teaches, and that each envelope keeps its number and its par.
 - That the post finds an envelope for a seed, and that a link goes on giving the same one. 105 seeds are pinned, and two of those in the browser too.
-- That following the hints leads to the picture, the forecast's words, and that a score is saved under the right envelope, beside those that were there.
+- That following the hints leads to the picture, the forecast's words, and that a score is saved under the right envelope, beside those that were there, for the album and the post.
+- That dips are kept through a reload, Back, other tabs and full storage, and that Undo, Reset and Hint work on them. The longest game that's tested has 3,000 dips.
+- The stars on the leaf and on Today's post, the notice of a damaged link, and that a result waits for its showing.
 - That the game in play is the pictured one, that its aim is allowed, and that Undo can get back to the start. Those are checked after every event of every page test.
-- The drawing. Tests read pixels back as the digit on a stamp, at rest and in the water, as the depth on the drop, as the landings on five routes, and as the whole layout of one envelope and its picture. They also check that the animation never overlaps two stamps, and sinks just the squares that the rules wet. The digits' shapes follow Liberation Serif, so those tests may fail with another font.
-- The page: the mouse, touch, keys, held keys, interrupted gestures, windows from 320 by 256 up, and a game through the whole album.
-- That each canvas is painted again if the browser wipes it, and that a dip's tones reach the speakers until Undo or Mute. The scripts in test/ check those, since a page test can't.
+- The drawing. Tests read pixels back as the digit on a stamp, at rest and in the water, as the depth on the drop, as the landings on five routes, as the dashes of every mount in the album, and as the whole layout of one envelope and its picture. They also check that the animation never overlaps two stamps, and sinks just the squares that the rules wet. The digits' shapes follow Liberation Serif, so those tests may fail with another font.
+- The page: the mouse, touch, keys, held keys, interrupted gestures, windows from 320 by 256 up, all of the album in sight from 1280 by 800 up, and a game through the whole album.
+- That each canvas is painted again if the browser wipes it, that a dip's tones reach the speakers until Undo or Mute, even after the audio was suspended or closed, that each mount's name is whole along every route in the album, and that an envelope comes back still and silent. The scripts in test/ check those, since a page test can't.
 
 Dips are also compared with a separate model, on the album's envelopes and on generated ones of any shape from 3 to 8 squares a side. No test checks what the tones sound like.
 
 ## The code
 
-In site/src, rules/ has the game and nearly all of its claims, with no vars or views. stage/ has the geometry of the gesture and the animation, art/ draws, and views/ has the markup. The files beside them hold the page's state, starting with game.stet. At the top, proofs/ has what the prover saved from its longer searches.
+In site/src, rules/ has the game and nearly all of its claims, with no vars or views. stage/ has the geometry of the gesture, the animation and the mounts, art/ draws, and views/ has the markup. The files beside them hold the page's state, starting with game.stet. At the top, proofs/ has what the prover saved from its longer searches.
 
 The page uses Stet's look, icons, dialog, shortcuts, tooltips and extra/undo. It leaves out toasts, since a forecast or a verdict has to stay for just as long as it's true, and tabs, since the album fits on one sheet.

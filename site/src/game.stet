@@ -14,6 +14,7 @@ import ./stage/plunge { Plunge }
 // This is fixed when the page opens, so that finishing an envelope doesn't whisk it away.
 var default_source = collection.first_unfinished()
 live wanted = read_address() else @default_source
+
 live is_link_damaged =
   read_address() is none and ["post", "envelope"].any(name => router.query(name) is not none)
 

@@ -8,6 +8,7 @@ pub table Edge | label: Str {
   bottom       | "Bottom"
   right        | "Right"
 }
+
 Edge is Json
 
 // A move: which edge goes into the water, and by how many squares.

@@ -2,7 +2,7 @@
 
 A puzzle on a canvas. Dip an envelope in warm water to float its stamps into the layout that the album shows, in few dips, and without washing the address away.
 
-Pull a drop in from any edge, and let go to dip. The buttons do the same, and so do the arrow keys and Enter. You see what a dip will do before you make it, and Undo and Hint are free. The album has 24 envelopes, of which the first six teach the rules. Today's post and Lucky dip make up more, and each has a link that gives a friend the same one. The browser keeps your best scores, and any envelope that you leave half played.
+Pull a drop in from any edge, and let go to dip. The buttons do the same, and so do the arrow keys and Enter. You see what a dip will do before you make it. Undo is free, and so is asking where you stand, but being shown a dip limits that win to two stars. The album has 24 envelopes, of which the first six teach the rules. Today's post and Lucky dip make up more, and each has a link that gives a friend the same one. The browser keeps your best scores, and any envelope that you leave half played.
 
 It's written in Stet, whose pages are experimental. It has only been tried in Chromium.
 
@@ -20,7 +20,6 @@ These fill in what SPEC.md leaves open.
 - The address takes a set number of wettings, whether or not a stamp is covering it. One more makes it run, and that dip has to be undone.
 - Only the stamps' places have to match the picture, and not their numbers. No envelope has two stamps of one design.
 - Par earns three stars, up to two over earns two, and any other finish earns one.
-- A hint follows the one route by which the picture was made, even where another is shorter from where the player is.
 - The status gives a dip's result only once the showing ends or is cut short.
 - A dip is heard unless the sound is muted, even if the browser had stopped the page's audio.
 - At rest, an unfilled mount's dashes show even over a stamp, but never over a number. Its name is on its largest uncovered part, or is left out if it has none.
@@ -29,17 +28,34 @@ These fill in what SPEC.md leaves open.
 - The envelope's description gives each stamp's place, size, number and full glue, for a screen reader.
 - A link that has `post` or `envelope`, but names no envelope, opens the album's first unfinished one and says so. That stays until the player aims, uses a control under the basin or its shortcut, or goes to an envelope by a good link, as the album's buttons do.
 
+**Hints**
+
+- Hint, or H, first says where the player stands: on par, able to finish over par, unable to finish in par more dips, or with the ink run. It goes by the shortest finish that keeps the ink from running. Off par, it also gives the fewest undos that get back on par. That's free, and it cancels any aim.
+- While that answer shows, the button and H take a second step. Show me aims the finish's first dip, with ties going to Left, Top, Bottom, Right, and then to the shallowest. If there's no finish, Go back makes the undos, for free, and Redo can bring them back.
+- The answer goes after the second step, or when the player aims, undoes, redoes, resets, opens another envelope, or cancels with Esc or a tap on the basin.
+- A held key's repeats do nothing to a hint, and nor does the second click of a double click. So a double click on Hint only asks, and one on Show me or Go back counts as a single click.
+- An answer comes within two seconds. Until then the status says "Thinking…", the page goes on responding, Hint does nothing, and whatever would clear the answer cancels it.
+
+**Helped wins**
+
+- Show me marks the envelope as helped, even if that dip is never made, except on the album's first six. The first answer warns of that, unless the leaf already says "Helped".
+- A helped win earns its usual stars, but two at most. Its slip says so, and offers Try it unaided, which opens the envelope fresh with nothing to redo.
+- The mark survives Undo, Reset, reloads and damaged kept dips, and applies in every tab. If the browser refuses to keep it, it lasts for the visit. It ends only when an envelope that was left won opens fresh, by that button or on a return. A win that's undone or reset wasn't left won.
+- A game that has been played under the mark stays helped until its own tab opens it again, even if another tab ends the mark, and playing on in it brings the mark back. A mark that comes after a win doesn't change that win.
+
 **What the browser keeps**
 
 - It keeps each envelope's dips, for the album and the post. The envelope comes back as it was left, even with its ink run, and with no animation or sound. Undo, Reset and Hint work on those dips. Undone dips and the aim aren't kept.
 - An envelope opens fresh if it was left won, if its kept dips are damaged, or if one isn't allowed. No score changes.
 - Playing one envelope never erases another's dips or score, even from a second tab. Two tabs on the same envelope each play their own game, and the one that changed last is kept.
-- It keeps the fewest dips for each envelope that has been won. The post's go by their number, apart from the album's, whose total is out of 72. The leaf shows the best stars so far, and the Today's post button shows today's. A win's stars reach the leaf when its showing ends.
+- It keeps the fewest dips of each envelope's unaided wins, and apart from those, of its helped ones. Scores from before there were helped wins count as unaided. The post's go by their number, apart from the album's, whose total is out of 72. The leaf, the album and Today's post show the most stars that any one win earned. A win's stars reach the leaf when its showing ends.
 - The status says so if the browser refuses to keep the dips, and that envelope then opens fresh. A browser that's killed can lose the dips and scores of its last minute. It has no lock on its storage, so of two wins that two tabs save within a few milliseconds, one may be lost.
 
 **What must always hold**
 
 - A game that comes back is exactly what its dips, made legally from the start, would give. Leaving and returning never gains a dip, a wetting or a star.
+- A hint is true of the position on show: its finish exists and none is shorter, "can't" is never wrong, and its undos are the fewest that work.
+- A helped win never earns three stars.
 - No best score is ever lost, made worse or given to another envelope, including those that an earlier version saved.
 - Every envelope, picture, par and shared link stays as it is.
 

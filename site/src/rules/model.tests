@@ -66,14 +66,21 @@ pub fn whole_rise(stamp: Stamp, stamps: [Stamp], bath: Bath) -> Int {
   min(lift, headroom(stamp, stamps, bath))
 }
 
-// The fewest dips that make the picture. This makes every dip on every envelope that the dips
-// before could leave, and uses nothing of search.stet, which chooses the post's par.
 pub fn fewest_dips(puzzle: Puzzle) -> Int {
+  fewest_from(puzzle.route.start(), puzzle, puzzle.route.dips.size)
+    else panic("no route is as short as the collector's")
+}
+
+// The fewest dips that make the picture, unless that's over `limit`. This makes every dip on every
+// envelope that the dips before could leave. It uses nothing of search.stet, which chooses the
+// post's par, or of finish.stet, which finds the hints.
+pub fn fewest_from(start: Envelope, puzzle: Puzzle, limit: Int) -> Int? {
   picture = puzzle.picture().map(stamp => stamp.place)
-  if puzzle.route.start().stamps.map(stamp => stamp.place) == picture { return 0 }
+  if start.wettings > start.ink { return none }
+  if start.stamps.map(stamp => stamp.place) == picture { return 0 }
   var envelopes = Set<Envelope>()
-  envelopes.add(puzzle.route.start())
-  for count in 1..=puzzle.route.dips.size {
+  envelopes.add(copy start)
+  for count in 1..=limit {
     var later = Set<Envelope>()
     for envelope in envelopes {
       for dip in every_dip(envelope.sheet) {
@@ -87,12 +94,18 @@ pub fn fewest_dips(puzzle: Puzzle) -> Int {
     envelopes = later
   }
 
-  panic("no route is as short as the collector's")
+  none
+}
+
+// The dips that begin a finish of just `count` dips, in the order that breaks their tie.
+pub fn first_dips(start: Envelope, puzzle: Puzzle, count: Int) -> List<Dip> {
+  every_dip(start.sheet)
+    .filter(dip => fewest_from(start.dipped(dip), puzzle, count - 1) == count - 1)
 }
 
 fn every_dip(sheet: Rect) -> List<Dip> {
   var dips = List<Dip>()
-  for edge in Edge.all {
+  for edge in [Edge.left, :top, :bottom, :right] {
     deepest = if edge is :left | :right { sheet.right } else { sheet.bottom }
     for depth in 1..=deepest { dips.push(Dip { edge, depth }) }
   }

@@ -160,3 +160,12 @@ pub fn Envelope.dipped(self, dip: Dip) -> Envelope {
     wettings: if wets_address { @wettings + 1 } else { @wettings },
   }
 }
+
+// Returns none if the dip isn't allowed. A recursive spec needs this in place of `dipped`, since a
+// proof can only see into such a call if its result is optional.
+pub fn Envelope.after(self, dip: Dip) -> Envelope? {
+  claim (result is not none) == @allows(dip)
+  claim if result is some(next) { next == @dipped(dip) }
+
+  if @allows(dip) { @dipped(dip) } else { none }
+}

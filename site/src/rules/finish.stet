@@ -3,6 +3,9 @@ import ./envelope { Envelope }
 import ./floating { places_of }
 import ./grid { Dip, Edge, Rect }
 import ./stamp { Stamp }
+import ./trail { Trail }
+
+part proofs/finish
 
 // How many dips it takes, and the first of them.
 pub data Finish { dips: Int, first: Dip }
@@ -15,13 +18,13 @@ pub spec fn can_finish(envelope: Envelope, picture: [Rect], count: Int) -> Bool 
   if count < 0 or envelope.wettings > envelope.ink { return false }
   if places_of(envelope.stamps) == picture { return true }
   count >= 1 and any dip: Dip {
-    envelope.allows(dip) and can_finish(envelope.dipped(dip), picture, count - 1)
+    envelope.after(dip) is some(next) and can_finish(next, picture, count - 1)
   }
 }
 
 // This dip is allowed, and is the first of `count` or fewer that finish.
 pub spec fn starts_finish(dip: Dip, envelope: Envelope, picture: [Rect], count: Int) -> Bool {
-  envelope.allows(dip) and can_finish(envelope.dipped(dip), picture, count - 1)
+  envelope.after(dip) is some(next) and can_finish(next, picture, count - 1)
 }
 
 spec fn rank_of(edge: Edge) -> Int {
@@ -77,11 +80,14 @@ pub fn Finder.finishes(edit self, envelope: Envelope, count: Int) -> Bool {
   claim @picture == old @picture
   claim result == can_finish(envelope, @picture, count)
 
-  if envelope.has_run() { return false }
-  needed = dips_needed(envelope, @picture)
-  if needed > count { return false }
-  if needed == 0 { return true }
-  if @dead_ends.get(envelope) is some(too_few) and too_few >= count { return false }
+  proof none_is_shorter(envelope, @picture, count)
+  if envelope.has_run() or is_too_far(envelope, @picture, count) { return false }
+  if every i, stamp in envelope.stamps { stamp.place == @picture[i] } { return true }
+  if @dead_ends.get(envelope) is some(too_few) and too_few >= count {
+    proof more_dips_will_do(envelope, @picture, count, too_few)
+    return false
+  }
+
   if @first_dip(envelope, count) is not none { return true }
   @dead_ends[envelope] = count
   false
@@ -96,24 +102,40 @@ fn Finder.first_dip(edit self, envelope: Envelope, count: Int) -> Dip? {
     every dip: Dip { not starts_finish(dip, envelope, @picture, count) }
   }
 
-  if envelope.has_run() { return none }
-  for edge in Edge.all {
-    for depth in 1..=envelope.sheet.span(edge) {
+  for at, edge in Edge.all {
+    invariant @picture == old @picture
+    invariant all_fail_before(at + 1, 1, envelope, @picture, count)
+
+    for depth in 1..envelope.sheet.span(edge) + 1 {
+      invariant @picture == old @picture
+      invariant all_fail_before(at + 1, depth, envelope, @picture, count)
+
       dip = Dip { edge, depth }
-      if @finishes(envelope.dipped(dip), count - 1) { return dip }
+      if envelope.after(dip) is some(next) and @finishes(next, count - 1) { return dip }
     }
   }
 
   none
 }
 
-// No finish is shorter than this, since a dip soaks a stamp only once, and floats stamps only one
-// way. It lets the search skip all but a few thousand of the last envelopes' million positions.
-fn dips_needed(envelope: Envelope, picture: [Rect]) -> Int {
+// A dip soaks a stamp only once, and floats stamps only one way. Allowing for that leaves about ten
+// thousand positions to try, of the millions that the last envelopes have.
+fn is_too_far(envelope: Envelope, picture: [Rect], count: Int) -> Bool {
+  proved require envelope.stamps.size == picture.size
+  claim result == not has_enough(envelope, picture, count)
+
+  edges_needed(envelope, picture) > count
+    or any i, stamp in envelope.stamps { soakings_needed(stamp, picture[i]) > count }
+}
+
+fn edges_needed(envelope: Envelope, picture: [Rect]) -> Int {
   proved require envelope.stamps.size == picture.size
 
-  var needed = Edge.all.count(edge => is_edge_needed(edge, envelope, picture))
-  for i, stamp in envelope.stamps { needed = max(needed, soakings_needed(stamp, picture[i])) }
+  var needed = 0
+  for edge in Edge.all {
+    if is_edge_needed(edge, envelope, picture) { needed += 1 }
+  }
+
   needed
 }
 
@@ -133,6 +155,8 @@ fn is_edge_needed(edge: Edge, envelope: Envelope, picture: [Rect]) -> Bool {
 
 // A stamp that's in the wrong row and the wrong column has to come loose twice.
 fn soakings_needed(stamp: Stamp, mount: Rect) -> Int {
+  claim result == exact_soakings(stamp, mount)
+
   if stamp.place == mount { return 0 }
   floats_twice = stamp.place.left != mount.left and stamp.place.top != mount.top
   stamp.soakings_left + (if floats_twice { stamp.glue } else { 0 })

@@ -8,6 +8,8 @@ pub type Trail { pub readonly dips: List<Dip>, pub readonly envelopes: List<Enve
   claim every i, dip in @dips {
     @envelopes[i].allows(dip) and @envelopes[i + 1] == @envelopes[i].dipped(dip)
   }
+  // This says the same, in the form that `can_finish` uses.
+  claim every i, dip in @dips { @envelopes[i].after(dip) is some(next) and next == @envelopes[i + 1] }
 
 pub fn Trail.new(start: Envelope) -> Trail { Trail { dips: [], envelopes: [start] } }
 
@@ -20,7 +22,7 @@ pub fn Trail.add(edit self, dip: Dip) {
   claim @dips == old @dips + [dip] and @start() == old @start()
   claim @end() == (old @end()).dipped(dip)
 
-  next = @end().dipped(dip)
+  next = @end().after(dip) else panic("the dip isn't allowed")
   @envelopes.push(next)
   @dips.push(dip)
 }

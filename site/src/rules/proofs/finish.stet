@@ -16,7 +16,7 @@ spec fn all_fail_before(
   }
 }
 
-proof fn more_dips_will_do(envelope: Envelope, picture: [Rect], fewer: Int, more: Int) {
+pub proof fn more_dips_will_do(envelope: Envelope, picture: [Rect], fewer: Int, more: Int) {
   require fewer <= more
   decreases max(fewer, 0)
   claim if can_finish(envelope, picture, fewer) { can_finish(envelope, picture, more) }
@@ -102,7 +102,7 @@ pub proof fn trail_finishes(trail: Trail, made: Int, picture: [Rect]) {
   }
 }
 
-proof fn one_dip_earlier(envelope: Envelope, dip: Dip, picture: [Rect], count: Int) {
+pub proof fn one_dip_earlier(envelope: Envelope, dip: Dip, picture: [Rect], count: Int) {
   require starts_finish(dip, envelope, picture, count)
   claim can_finish(envelope, picture, count)
 }

@@ -16,17 +16,18 @@ WATCH_AUDIO = """
   const requestFrame = requestAnimationFrame;
   window.requestAnimationFrame = draw => requestFrame(() => draw(0));
 """
+DIP = ["Top"] * 3 + ["Dip 3 deep"]
 
 with open_tab() as tab:
     tab.call("Page.addScriptToEvaluateOnNewDocument", source=WATCH_AUDIO)
     tab.visit("/?envelope=11")
     for labels, has_sound in [
-        (["Hint", "Dip 3 deep"], True),
+        (DIP, True),
         (["Undo"], False),
-        (["Hint", "Dip 3 deep"], True),
+        (DIP, True),
         (["Mute"], False),
-        (["Hint", "Dip 3 deep"], False),
-        (["Unmute", "Hint", "Dip 3 deep"], True),
+        (DIP, False),
+        (["Unmute", *DIP], True),
     ]:
         for label in labels:
             tab.click(label)

@@ -29,7 +29,7 @@ def click(tab, *labels):
 
 def dip(tab):
     tab.run("dips += 1")
-    click(tab, "Hint", "Dip 2 deep")
+    click(tab, "Bottom", "Bottom", "Dip 2 deep")
 
 
 def expect_heard(tab, stop):

@@ -9,7 +9,7 @@ with open_tab() as tab:
 
     # Winning gives the album one thumbnail with stamps, among those without.
     tab.visit("/?envelope=1")
-    for label in ["Hint", "Dip 2 deep", "Next envelope", "Album"]:
+    for label in ["Bottom", "Bottom", "Dip 2 deep", "Next envelope", "Album"]:
         tab.click(label)
         tab.let_frames_pass()
     tab.run("""

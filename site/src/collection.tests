@@ -1,30 +1,18 @@
 import clock { FakeClock }
 import test_tabs { BrowserTab, css, wait }
-import ./helpers { best_of, dip, open_game, result_of, tally_of }
-import ./rules/sketch { read_dips }
+import ./helpers { best_of, dip, make_dips, open_game, route_of, tally_of, win }
+import ./rules/source { Source }
 
 with test_tabs
 
 const todays_button = ".album .row button:first-child"
-
-fn play(tab: BrowserTab, dips: Str) {
-  for next in read_dips(dips) else panic("unreadable") { dip(tab, next.edge.label, next.depth) }
-  expect result_of(tab).starts_with("That's the picture")
-}
-
-fn follow_hints(tab: BrowserTab) {
-  while tab.is_enabled("Hint") {
-    tab.press("h")
-    tab.press("enter")
-  }
-}
 
 fn todays_stars(tab: BrowserTab) -> Text { tab.texts(css("{todays_button} .stars")).join("") }
 
 test "a win from the post is kept by its number, apart from the album" {
   tab = open_game(address: "/?post=5")
   expect best_of(tab) == ""
-  play(tab, "left 1, right 2, bottom 4, right 6")
+  win(tab, "left 1, right 2, bottom 4, right 6")
   tab.reload()
   expect best_of(tab) == "★★★" and tab.stored(:local, "post_scores") == `{"fewest_dips":[[5,4]]}`
   tab.click("Album")
@@ -54,7 +42,7 @@ test "the button for today's post has its best stars, until the next day"
     tab.click(css(todays_button))
     expect tab.address() == "/?post=20270109" and tally_of(tab)[1] == "5"
     tab.press("r")
-    play(tab, dips)
+    win(tab, dips)
     tab.click("Album")
     expect todays_stars(tab) == stars and best_of(tab) == stars
   }
@@ -81,7 +69,7 @@ test "the leaf has a score from before, and shows a better one only once its dip
 
 test "posts whose numbers are long and nearly the same keep their own scores" {
   tab = open_game(address: "/?post=9223372036854775807")
-  follow_hints(tab)
+  make_dips(tab, route_of(:post(Int.max_value())))
   tab.reload()
   expect best_of(tab) == "★★★"
   tab.visit("/?post=9223372036854775806")
@@ -92,15 +80,16 @@ test "tabs that play by turns keep every envelope's dips and score" {
   set_time_limit(120s)
   tabs =
     ["post=3", "post=5", "envelope=3", "envelope=5"].map(link => open_game(address: "/?{link}"))
-  for tab in tabs {
+  routes = [Source.post(3), :post(5), :album(3), :album(5)].map(route_of)
+  for i, tab in tabs {
     tab.set_frame_rate(1)
-    for key in ["h", "enter"] { tab.press(key) }
+    make_dips(tab, routes[i][..1])
   }
 
-  for tab in tabs {
+  for i, tab in tabs {
     tab.reload()
     expect tally_of(tab)[0] == "1" and best_of(tab) == ""
-    follow_hints(tab)
+    make_dips(tab, routes[i][1..])
   }
 
   for tab in tabs {
@@ -112,7 +101,7 @@ test "tabs that play by turns keep every envelope's dips and score" {
 test "a win from the post keeps the scores that this tab hasn't heard of" {
   tab = open_game(address: "/?post=5")
   tab.store(:local, "post_scores", `{"fewest_dips":[[-7,6],[5,9]]}`, is_heard: false)
-  follow_hints(tab)
+  make_dips(tab, route_of(:post(5)))
   expect tab.stored(:local, "post_scores") == `{"fewest_dips":[[-7,6],[5,4]]}`
   expect tab.stored(:local, "scores") is none
 }

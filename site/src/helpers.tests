@@ -1,5 +1,8 @@
 // What the page tests share.
 import test_tabs { BrowserTab, TestColor, css, open_blank_tab, wait }
+import ./rules/grid { Dip }
+import ./rules/sketch { read_dips }
+import ./rules/source { Source }
 
 // Every frame has to be drawn, so a low rate keeps the tests quick.
 pub fn open_game(address: Str = "/") -> BrowserTab {
@@ -67,6 +70,20 @@ pub fn dip(tab: BrowserTab, edge: Str, depth: Int) {
   aim(tab, edge, depth)
   tab.click("Dip {depth} deep")
 }
+
+pub fn make_dips(tab: BrowserTab, dips: [Dip]) {
+  for next in dips { dip(tab, next.edge.label, next.depth) }
+}
+
+// Makes dips such as "left 2, top 3".
+pub fn play(tab: BrowserTab, dips: Str) { make_dips(tab, read_dips(dips) else panic("unreadable")) }
+
+pub fn win(tab: BrowserTab, dips: Str) {
+  play(tab, dips)
+  expect result_of(tab).starts_with("That's the picture")
+}
+
+pub fn route_of(source: Source) -> List<Dip> { source.letter().puzzle.route.dips }
 
 pub fn point_at(tab: BrowserTab, column: F64, row: F64) {
   (x, y) = on_canvas(tab, column, row)

@@ -1,6 +1,6 @@
 // test/mount_names.py checks the names, since a page test can't tell where text was written.
 import test_tabs { BrowserTab, wait }
-import ../helpers { canvas, is_near, on_canvas, open_game }
+import ../helpers { canvas, is_near, make_dips, on_canvas, open_game }
 import ../rules/album
 import ../rules/envelope { Envelope }
 import ../rules/grid { Rect }
@@ -81,8 +81,9 @@ test "a mount's dashes show after each dip, until its own stamp fills it" {
   tab = open_game(address: "/?envelope=24")
   tab.set_frame_rate(1)
   tab.resize(1280, 800, pixel_ratio: 2.0)
-  for envelope in puzzle.route.envelopes[1..] {
-    for key in ["h", "enter", "escape"] { tab.press(key) }
+  for made, envelope in puzzle.route.envelopes[1..] {
+    make_dips(tab, puzzle.route.dips[made..made + 1])
+    tab.press("escape")
     wait(1s)
     expect_mounts(tab, envelope, puzzle.picture())
   }

@@ -1,4 +1,4 @@
-import test_tabs { BrowserTab, wait }
+import test_tabs { BrowserTab, css, wait }
 import ../helpers { aim, canvas, dip, is_near, on_canvas, open_game }
 import ../rules/album
 import ../rules/grid { Dip, Rect }
@@ -64,7 +64,7 @@ test "a stamp's landing is outlined in its color just when it will move" {
   tab = open_game(address: "/?envelope={number}")
   tab.set_frame_rate(1)
   for made, aimed in route.dips {
-    tab.press("h")
+    aim(tab, aimed.edge.label, aimed.depth)
     wait(1s)
     for i, stamp in route.envelopes[made + 1].stamps {
       will_move = stamp.place != route.envelopes[made].stamps[i].place
@@ -72,6 +72,6 @@ test "a stamp's landing is outlined in its color just when it will move" {
         .all(is_marked => is_marked == will_move)
     }
 
-    tab.press("enter")
+    tab.click(css("#dip"))
   }
 }

@@ -1,5 +1,7 @@
 import test_tabs { BrowserTab, css, wait }
-import ../helpers { balloon_gold, dip, is_near, open_game, stamps_of, tally_of, title_of }
+import ../helpers {
+  balloon_gold, dip, is_near, make_dips, open_game, route_of, stamps_of, tally_of, title_of,
+}
 import ../rules/album
 
 with test_tabs
@@ -130,11 +132,7 @@ test "a link that was shared still opens the same envelope and picture" {
 test "a lucky dip can be solved, and leads to another without touching the album" {
   tab = open_game(address: "/?post=3")
   first = stamps_of(tab)
-  for _ in 0..(tally_of(tab)[1].to_int() else 0) {
-    tab.press("h")
-    tab.press("enter")
-  }
-
+  make_dips(tab, route_of(:post(3)))
   tab.press("escape")
   tab.click("Lucky dip")
   expect stamps_of(tab) != first and tally_of(tab)[0] == "0"

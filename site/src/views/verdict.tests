@@ -61,7 +61,7 @@ test "a tap that skips the dip doesn't press the button that appears under it" {
 test "the Space that made the winning dip doesn't go on to the next envelope" {
   tab = open_game()
   tab.set_reduced_motion(true)
-  tab.press("h")
+  for key in ["up", "up"] { tab.press(key) }
   tab.key_down("space")
   wait(500ms)
   tab.key_repeat("space")
@@ -73,8 +73,8 @@ test "each kind of verdict outlasts the key that brought it, and answers to the 
   set_time_limit(120s)
   key = each("enter", "space")
   (address, keys) = each(
-    ("/?envelope=1", "h"),
-    ("/?post=0", "h enter h enter h enter h"),
+    ("/?envelope=1", "up up"),
+    ("/?post=0", "right enter down down down enter {"left ".repeat(7)}enter up up"),
     ("/?envelope=8", "up up"),
   )
   tab = open_game(address: address)

@@ -61,6 +61,9 @@ main { grid-area: main; display: grid; grid-template: minmax(0, 1fr) auto / minm
 .segmented button[aria-pressed="true"] { background: #8fe0f2; color: #0b3a50 }
 #dip { width: 6.4rem; margin-left: 4px; padding-inline: 0 }
 
+/* It keeps its width as its label changes, so that no other button slides under a double click. */
+#hint { width: 4.7em; padding-inline: 0; white-space: nowrap }
+
 /* The open leaf. */
 
 .leaf {

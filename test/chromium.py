@@ -48,6 +48,10 @@ class Tab:
         self.run(f"""[...document.querySelectorAll("button")]
           .find(button => (button.ariaLabel ?? button.textContent) == {json.dumps(label)}).click()""")
 
+    def ask_for_hint(self):
+        self.click("Hint")
+        self.wait_until("document.querySelector('#hint').textContent != 'Hint'", "no answer came")
+
     def let_frames_pass(self):
         for _ in range(3):
             self.run("new Promise(requestAnimationFrame)")

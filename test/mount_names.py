@@ -57,12 +57,13 @@ with open_tab() as tab:
     still = [{"name": "prefers-reduced-motion", "value": "reduce"}]
     tab.call("Emulation.setEmulatedMedia", features=still)
 
-    # The hints lead along each envelope's route, to its picture.
+    # The hints lead to each envelope's picture.
     for link in [f"envelope={number}" for number in range(1, 25)] + ["post=3", "post=5"]:
         tab.visit(f"/?{link}")
         check_names(tab, link)
         while not tab.run("!!document.querySelector('.verdict')"):
-            tab.click("Hint")
+            tab.ask_for_hint()
+            tab.click("Show me")
             tab.let_frames_pass()
             tab.run("document.querySelector('#dip').click()")
             check_names(tab, f"{link}, on its route")

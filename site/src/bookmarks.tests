@@ -1,7 +1,7 @@
 import test_tabs { BrowserTab, css, wait }
 import ./helpers {
-  aim, balloon_gold, best_of, color_on_envelope, dip, is_near, open_game, result_of, stamps_of,
-  status_of, tally_of,
+  aim, balloon_gold, best_of, color_on_envelope, dip, hint_of, is_near, open_game, play, result_of,
+  stamps_of, status_of, tally_of,
 }
 
 with test_tabs
@@ -64,14 +64,13 @@ test "the slip for run ink arrives after a dip, and is already there on a return
 
 test "Hint, Undo and Redo work on the dips that came back to the post" {
   tab = open_game(address: "/?post=5")
-  for key in "h enter h enter".words() { tab.press(key) }
+  play(tab, "left 1, right 2")
   on_route = stamps_of(tab)
   dip(tab, "Top", 1)
   tab.visit("/?envelope=5")
   expect tally_of(tab)[0] == "0"
   tab.visit("/?post=05")
-  tab.click("Hint")
-  expect status_of(tab) == "The collector went another way. Undo 1 dip to follow that route."
+  expect hint_of(tab).contains("Undo 1 dip to get back on par.")
   for label in ["Undo", "Undo", "Redo"] { tab.click(label) }
   tab.reload()
   expect tally_of(tab)[0] == "2" and stamps_of(tab) == on_route

@@ -2,10 +2,11 @@
 import locale
 import router
 import extra/undo { History }
+import ./advice
 import ./bookmarks
 import ./collection
 import ./playback
-import ./rules/attempt { Attempt, Hint }
+import ./rules/attempt { Attempt }
 import ./rules/grid { Dip, Edge }
 import ./rules/source { Source }
 import ./sound
@@ -33,8 +34,8 @@ pub var changes = Changes.untouched
 // The dip that the player is thinking of. It's always one that the attempt allows.
 pub var aim: Dip? = none
 
-// The hint that the player has just asked for.
-pub var hint: Hint? = none
+// Whether that's the dip that Show me chose.
+pub var is_aim_shown = false
 
 // The attempt is always at the puzzle that's pictured, and Undo can always get back to its start.
 tested claim @attempt.puzzle == @letter.puzzle
@@ -99,7 +100,8 @@ task follow_link {
 // Everything that the player does comes through here, and none of it waits for an animation.
 pub fn aim_at(dip: Dip?) {
   playback.cut_short()
-  @hint = none
+  advice.dismiss()
+  @is_aim_shown = false
   @aim = if dip is some(chosen) and @attempt.allows(chosen) { chosen } else { none }
   if @aim is not none { @has_link_notice = false }
 }
@@ -122,11 +124,22 @@ pub fn dip() {
   if @attempt.outcome() == :matched { collection.record(@source, @attempt) }
 }
 
-pub fn ask_for_hint() {
-  found = @attempt.hint()
-  aim_at(if found is some(:dip(next)) { next } else { none })
-  @hint = found
+// The first press asks where the player stands, and the next acts on the answer.
+pub fn press_hint() {
+  if advice.is_thinking { return }
+  hint = advice.answer else return ask_for_hint()
+  if hint.finish is some(finish) { show(finish.first) } else { take_back(hint.undos) }
+}
+
+fn ask_for_hint() {
+  aim_at(none)
   @has_link_notice = false
+  if @attempt.outcome() != :matched { advice.ask(@attempt) }
+}
+
+fn show(dip: Dip) {
+  aim_at(dip)
+  @is_aim_shown = true
 }
 
 pub fn undo() {
@@ -139,12 +152,11 @@ pub fn redo() {
   aim_at(none)
 }
 
-// This undoes every dip, so Redo can bring them back.
-pub fn start_over() {
-  if @history.can_undo() {
-    while @history.can_undo() { @history.undo(edit @attempt) }
-    note_change()
-  }
+pub fn start_over() { take_back(@attempt.dip_count()) }
 
+// This undoes the dips one by one, so Redo can bring them back.
+fn take_back(count: Int) {
+  for _ in 0..count { @history.undo(edit @attempt) }
+  if count > 0 { note_change() }
   aim_at(none)
 }

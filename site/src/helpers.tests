@@ -85,6 +85,19 @@ pub fn win(tab: BrowserTab, dips: Str) {
 
 pub fn route_of(source: Source) -> List<Dip> { source.letter().puzzle.route.dips }
 
+// Presses Hint, and gives its answer.
+pub fn hint_of(tab: BrowserTab) -> Text {
+  tab.click("Hint")
+  wait(100ms)
+  status_of(tab)
+}
+
+pub fn show_me(tab: BrowserTab) -> Text {
+  _ = hint_of(tab)
+  tab.click("Show me")
+  status_of(tab)
+}
+
 pub fn point_at(tab: BrowserTab, column: F64, row: F64) {
   (x, y) = on_canvas(tab, column, row)
   tab.point_at(canvas(), x, y)

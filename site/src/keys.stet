@@ -32,7 +32,7 @@ pub fn press(event: KeyEvent) {
     :undo => game.undo()
     :redo => game.redo()
     :reset => game.start_over()
-    :hint => game.ask_for_hint()
+    :hint => if not event.repeat { game.press_hint() }
   }
 
   // Enter and Space dip only from the canvas, so that they can still press buttons.

@@ -1,4 +1,4 @@
-import test_tabs { BrowserTab }
+import test_tabs { BrowserTab, wait }
 import ./helpers { dip, open_game, point_at, pull, result_of, status_of, tally_of }
 
 with test_tabs
@@ -42,6 +42,8 @@ test "a pull that a key interrupts makes no dip when it's let go" {
 test "letting go after asking for a hint doesn't make the hint's dip" {
   tab = open_game(address: "/?envelope=2")
   pull(tab, (3.0, 4.5), (3.0, 3.0))
+  tab.press("h")
+  wait(100ms)
   tab.press("h")
   tab.pointer_up()
   expect tally_of(tab)[0] == "0" and status_of(tab).starts_with("Try this: Left edge, 1 deep.")

@@ -2,6 +2,7 @@
 import ./rules/attempt { Attempt }
 import ./rules/envelope { Envelope }
 import ./rules/grid { Dip }
+import ./rules/hint { Hint }
 import ./rules/stamp { Stamp }
 
 // Columns and rows count from 1, and are those of a stamp's top left square.
@@ -67,3 +68,18 @@ pub fn progress(attempt: Attempt) -> Text {
     :ruined => "The ink has run, and the address can't be read."
   }
 }
+
+pub fn standing(attempt: Attempt, hint: Hint) -> Text {
+  par = attempt.puzzle.par()
+  way_back = "Undo {hint.undos.with_noun("dip", "dips")} to get back on par."
+  if attempt.outcome() == :ruined { return "The ink has run. {way_back}" }
+  finish = hint.finish else return "The picture can't be made in {more_dips(par)}. {way_back}"
+  if hint.undos == 0 {
+    return "You're on par, with {finish.dips.with_noun("dip", "dips")} to go."
+  }
+
+  over = attempt.dip_count() + finish.dips - par
+  "You can finish in {more_dips(finish.dips)}, {over.with_commas()} over par. {way_back}"
+}
+
+fn more_dips(count: Int) -> Text { count.with_noun("more dip", "more dips") }

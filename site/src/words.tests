@@ -1,3 +1,4 @@
+import ./rules/album
 import ./rules/sketch { read_dips, read_envelope }
 
 fn forecast_of(dip: Str, ink: Int) -> Text {
@@ -14,3 +15,10 @@ expect forecast_of("right 3", 1)
 
 expect forecast_of("left 3", 0)
   == "Left edge, 3 deep. Anchor, Pear and Butterfly will float. Crown will be caught. Moon will soften."
+
+test "a par of one is in the singular" {
+  attempt = Attempt.replayed(album.letters[0].puzzle, [Dip { edge: :left, depth: 2 }])
+    else panic("not allowed")
+  expect standing(attempt, Hint { finish: none, undos: 1 })
+    == "The picture can't be made in 1 more dip. Undo 1 dip to get back on par."
+}

@@ -7,8 +7,6 @@ import ./trail { Trail }
 
 pub type Outcome = open | matched | ruined
 
-pub type Hint = dip(Dip) | undo(count: Int)
-
 pub type Attempt { pub readonly puzzle: Puzzle, pub readonly trail: Trail }
   claim @trail.start() == @puzzle.route.start()
   // No dip comes after the picture has been made.
@@ -86,37 +84,4 @@ pub fn Attempt.dip(edit self, dip: Dip) {
   claim @dip_count() == old @dip_count() + 1 and @puzzle == old @puzzle
 
   @trail.add(dip)
-}
-
-// Gives the collector's next dip, or else how far back the player left the collector's route. It
-// compares envelopes and not dips, since different dips often come to the same thing.
-pub fn Attempt.hint(self) -> Hint? {
-  // There's a hint until the picture is made, and it can always be followed.
-  claim (result is none) == (@outcome() == :matched)
-  claim if result is some(:dip(dip)) { @allows(dip) }
-  claim if result is some(:undo(count)) { 1 <= count <= @dip_count() }
-
-  // A hinted dip is the one that the collector made from here.
-  claim if result is some(:dip(dip)) {
-    any step, made in @puzzle.route.dips {
-      made == dip and @puzzle.route.envelopes[step] == @envelope()
-    }
-  }
-
-  // Undoing goes back to the collector's route, and no further than it has to.
-  claim if result is some(:undo(count)) {
-    @puzzle.route.envelopes.has(@trail.envelopes[@dip_count() - count])
-      and every undone in 0..count {
-        not @puzzle.route.envelopes.has(@trail.envelopes[@dip_count() - undone])
-      }
-  }
-
-  if @outcome() == :matched { return none }
-  route = @puzzle.route
-  for kept, envelope in reverse @trail.envelopes {
-    step = route.envelopes.find(envelope) else continue
-    return if kept == @dip_count() { :dip(route.dips[step]) } else { :undo(@dip_count() - kept) }
-  }
-
-  none
 }

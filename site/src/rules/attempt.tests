@@ -17,7 +17,7 @@ fn after(dips: Str) -> Attempt {
 test "any route to the picture matches it, and then there are no more dips" {
   expect after("top 2, top 1, left 3").outcome() == :open
   done = after("top 2, top 1, left 3, left 1")
-  expect done.outcome() == :matched and done.hint() is none
+  expect done.outcome() == :matched
   expect not done.allows(Dip { edge: :left, depth: 1 })
 }
 
@@ -27,38 +27,4 @@ test "the picture doesn't count if the dip that made it washed the address away"
   attempt.dip(Dip { edge: :left, depth: 4 })
   expect attempt.envelope().stamps.all(stamp => attempt.puzzle.is_in_place(stamp))
   expect attempt.outcome() == :ruined
-}
-
-test "a hint knows when other dips have come to the same thing as the collector's" {
-  expect after("top 2, left 1").hint() == some(:dip(Dip { edge: :top, depth: 1 }))
-  expect after("top 2, left 2, left 4").hint() == some(:undo(2))
-}
-
-test "following the hints soon makes the picture, whatever went before" (choices: List<u8>) {
-  var attempts: List<Attempt> = [fresh()]
-  all = fresh().envelope().all_dips()
-  var wandering = choices.map(choice => all[Int(choice) % all.size])
-  wandering.truncate(12)
-  var hinted = 0
-  while attempts[attempts.size - 1].hint() is some(hint) {
-    var attempt = attempts[attempts.size - 1]
-    step: Hint = if wandering.pop() is some(dip) and attempt.allows(dip) {
-      :dip(dip)
-    } else {
-      wandering.clear()
-      hinted += 1
-      hint
-    }
-
-    match step {
-      :undo(count) => attempts.truncate(attempts.size - count)
-      :dip(dip) => {
-        attempt.dip(dip)
-        attempts.push(attempt)
-      }
-    }
-
-    // One hint to go back, and then the four dips of the route.
-    expect hinted <= 5
-  }
 }

@@ -65,10 +65,29 @@ test "a player who strays is sent back as far as a plain search says" (
   }
 }
 
+test "following the hints wins at par, whatever went before" (
+  at: u8,
+  wandering: [(Edge, Line); 8],
+) {
+  set_time_limit(120s)
+  var attempt = Attempt(album.letters[at % album.letters.size].puzzle)
+  for (edge, line) in wandering {
+    dip = Dip { edge, depth: 1 + line % attempt.envelope().sheet.span(edge) }
+    if attempt.allows(dip) { attempt.dip(dip) }
+  }
+
+  if attempt.outcome() == :matched { return }
+  kept = attempt.dip_count() - hint_for(attempt).undos
+  expect_par(Attempt.replayed(attempt.puzzle, attempt.trail.dips[..kept]) else panic("not allowed"))
+}
+
 test "following the hints wins every envelope at par" {
   set_time_limit(120s)
-  var attempt = Attempt(album.letters[each(0..album.letters.size)].puzzle)
-  for left in reverse 1..=attempt.puzzle.par() {
+  expect_par(Attempt(album.letters[each(0..album.letters.size)].puzzle))
+}
+
+fn expect_par(take attempt: Attempt) {
+  for left in reverse 1..=attempt.puzzle.par() - attempt.dip_count() {
     hint = hint_for(attempt)
     finish = hint.finish else panic("no finish")
     expect (finish.dips, hint.undos) == (left, 0)

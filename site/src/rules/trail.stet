@@ -9,7 +9,9 @@ pub type Trail { pub readonly dips: List<Dip>, pub readonly envelopes: List<Enve
     @envelopes[i].allows(dip) and @envelopes[i + 1] == @envelopes[i].dipped(dip)
   }
   // This says the same, in the form that `can_finish` uses.
-  claim every i, dip in @dips { @envelopes[i].after(dip) is some(next) and next == @envelopes[i + 1] }
+  claim every i, dip in @dips {
+    @envelopes[i].after(dip) is some(next) and next == @envelopes[i + 1]
+  }
 
 pub fn Trail.new(start: Envelope) -> Trail { Trail { dips: [], envelopes: [start] } }
 

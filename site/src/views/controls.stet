@@ -1,5 +1,6 @@
 // The bar under the basin.
 import icons { Icon }
+import ../advice
 import ../game
 import ../playback
 import ../rules/grid { Edge }
@@ -20,16 +21,27 @@ pub view Controls() {
         <button class="ghost" disabled={not game.history.can_undo()} on.click={game.start_over()}>
           <Icon name={icons.rotate_ccw}/>"Reset"
         </button>
-        <button
-          class="ghost"
-          disabled={game.attempt.outcome() == :matched}
-          on.click={game.ask_for_hint()}
-        >
-          <Icon name={icons.lightbulb}/>"Hint"
-        </button>
+        <HintButton/>
       </div>
     </div>
   </section>
+}
+
+// The rest of a double click, or an Enter that's held, mustn't take the hint's next step.
+view HintButton() {
+  <button
+    id="hint"
+    class="ghost"
+    disabled={game.attempt.outcome() == :matched}
+    on.click={if event.click_count <= 1 { game.press_hint() }}
+    on.keydown={if event.repeat and event.key == "Enter" { event.prevent_default() }}
+  >
+    if advice.answer is some(hint) {
+      if hint.finish is none { "Go back" } else { "Show me" }
+    } else {
+      <Icon name={icons.lightbulb}/>"Hint"
+    }
+  </button>
 }
 
 view Status() {
@@ -37,10 +49,12 @@ view Status() {
 
   <p id="status" role="status" class.risky={@is_risky}>
     <span>
-      if game.hint is some(:undo(count)) {
-        "The collector went another way. Undo {count.with_noun("dip", "dips")} to follow that route."
+      if advice.is_thinking {
+        "Thinking…"
+      } else if advice.answer is some(hint) {
+        {words.standing(game.attempt, hint)}
       } else if game.aim is some(dip) {
-        if game.hint is not none { "Try this: " }
+        if game.is_aim_shown { "Try this: " }
         {words.forecast(game.attempt.envelope(), dip)}
       } else if playback.showing is not none {
         "Soaking…"

@@ -108,20 +108,3 @@ test "the notice of a damaged link goes with another envelope, and returns with 
   tab.back()
   expect title_of(tab) == "First Flight" and status_of(tab) == link_notice
 }
-
-test "a hint says how far to go back, and from there aims the collector's next dip" {
-  tab = open_game(address: "/?envelope=4")
-  tab.click("Hint")
-  tab.click("Dip 4 deep")
-  dip(tab, "Bottom", 1)
-  dip(tab, "Left", 1)
-  tab.click("Hint")
-  expect status_of(tab) == "The collector went another way. Undo 2 dips to follow that route."
-  tab.click("Undo")
-  expect status_of(tab) == "0 of 2 stamps in place."
-  tab.click("Undo")
-  tab.press("h")
-  expect status_of(tab) == "Try this: Left edge, 1 deep. Engine will float."
-  tab.press("enter")
-  expect result_of(tab) == "That's the picture, in 2 dips." and tab.is_disabled("Hint")
-}

@@ -105,3 +105,15 @@ test "a win from the post keeps the scores that this tab hasn't heard of" {
   expect tab.stored(:local, "post_scores") == `{"fewest_dips":[[-7,6],[5,4]]}`
   expect tab.stored(:local, "scores") is none
 }
+
+test "the leaf, the album and today's post show the most stars that one win earned"
+    with Clock = late_evening() {
+  tab = open_game(address: "/?envelope=11")
+  tab.store(:local, "scores", `{"fewest_dips":[[11,9],[12,4],[13,5]]}`)
+  tab.store(:local, "helped_scores", `{"fewest_dips":[[1,4],[11,4],[12,4],[13,4]]}`)
+  tab.store(:local, "helped_post_scores", `{"fewest_dips":[[20270109,5]]}`)
+  tab.click("Album")
+  expect best_of(tab) == "★★☆" and todays_stars(tab) == "★★☆"
+  expect tab.texts(css(".pages .stars")) == ["★☆☆", "★★☆", "★★★", "★★☆"]
+  expect tab.texts(css("#stars")) == ["8 of 72 stars"]
+}

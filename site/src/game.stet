@@ -121,7 +121,7 @@ pub fn dip() {
   aim_at(none)
   playback.show(plunge)
   sound.accompany(plunge, @attempt.outcome(), not playback.prefers_stillness())
-  if @attempt.outcome() == :matched { collection.record(@source, @attempt) }
+  if @attempt.outcome() == :matched { collection.record(@source, @attempt, false) }
 }
 
 // The first press asks where the player stands, and the next acts on the answer.

@@ -2,7 +2,6 @@
 import ../collection
 import ../game
 import ../playback
-import ../rules/scores { Grade }
 import ../words
 import ./picture { Picture }
 import ./stars { Stars }
@@ -30,20 +29,18 @@ pub view AlbumLeaf() {
 }
 
 view BestStars() {
-  live fewest = collection.fewest_dips(game.source)
-  var shown = @fewest
+  live best = collection.fewest_dips(game.source).grade(game.letter.puzzle.par())
+  var shown = @best
 
   // A win is saved at once, but its stars mustn't give it away while the dip is being shown.
   task follow_scores {
     run while playback.showing is none
-    restart on @fewest
+    restart on @best
 
-    @shown = @fewest
+    @shown = @best
   }
 
-  if @shown is some(dips) {
-    <p class="best">"Best so far "<Stars grade={Grade(dips, game.letter.puzzle.par())}/></p>
-  }
+  if @shown is some(grade) { <p class="best">"Best so far "<Stars grade={grade}/></p> }
 }
 
 view Tally() {

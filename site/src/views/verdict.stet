@@ -25,7 +25,7 @@ view Slip(children: view()) {
 
 view Delivered() {
   (dips, par) = (game.attempt.dip_count(), game.attempt.puzzle.par())
-  grade = Grade(dips, par)
+  grade = Grade(dips, par, false)
 
   <Slip>
     <p class="postmark"><span>{grade.star_row()}</span><strong>{grade.label}</strong></p>

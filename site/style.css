@@ -67,6 +67,7 @@ main { grid-area: main; display: grid; grid-template: minmax(0, 1fr) auto / minm
 /* The open leaf. */
 
 .leaf {
+  position: relative;
   grid-area: leaf;
   display: grid;
   align-content: safe center;
@@ -90,6 +91,11 @@ main { grid-area: main; display: grid; grid-template: minmax(0, 1fr) auto / minm
 .tally div { display: block }
 .tally dd { margin: 0; font-size: 1.7rem; line-height: 1.2 }
 .tally .spent dd { color: var(--red-ink) }
+
+/* A tag on the leaf's top edge, or on a small leaf beside the picture. It takes no room, so that
+   Show me never moves the basin. */
+.helped { position: absolute; top: 0; right: 30px; padding-inline: 0.6em; border-radius: 0 0 3px 3px; background: var(--red-ink); color: var(--cream); font-size: 0.95rem; font-style: italic }
+
 .picture { display: block; width: 100%; height: auto }
 
 /* Dialogs are more leaves of the album. */
@@ -107,7 +113,8 @@ dialog h2 { margin: 0 auto 0 0; font-size: 1.6rem; font-weight: 400 }
   h1, .leaf figcaption { display: none }
   .leaf { gap: 6px; padding: 8px 12px; outline: 0 }
   .leaf h2, .tally dd { font-size: 1.15rem }
-  .leaf figure { width: 70%; margin: auto }
+  .leaf figure { position: relative; width: 70%; margin: auto }
+  .helped { right: 100%; border-radius: 0 3px 3px 0; writing-mode: vertical-rl; rotate: 180deg }
   .tally { padding: 2px 0 }
   .note, #status { font-size: 0.85rem; line-height: 1.2 }
   .controls { gap: 0; padding: 0 4px 4px }
@@ -124,7 +131,9 @@ dialog h2 { margin: 0 auto 0 0; font-size: 1.6rem; font-weight: 400 }
   .stage { min-height: min(92vw, 60dvh) }
 
   .leaf { grid-template-columns: min(38%, 200px) 1fr; gap: 4px 12px; padding: 8px 12px; background: var(--cream); outline: 0; text-align: start }
-  .leaf figure { grid-area: 1 / 1 / 3; align-self: center }
+  .leaf figure { position: relative; grid-area: 1 / 1 / 3; align-self: center }
+  .leaf figure:has(.helped) { translate: 6px }
+  .helped { right: 100%; border-radius: 0 3px 3px 0; font-size: 13px; line-height: 16px; writing-mode: vertical-rl; rotate: 180deg }
   .leaf figcaption { display: none }
   .leaf h2 { font-size: 1.25rem }
   .tally { justify-content: space-between; padding: 0; border: 0 }

@@ -1,6 +1,7 @@
 import test_tabs { BrowserTab, css, wait }
 import ./helpers {
-  aim, best_of, dip, hint_of, open_game, play, result_of, show_me, status_of, tally_of, win,
+  aim, best_of, dip, hint_of, is_helped, open_game, play, result_of, show_me, status_of, tally_of,
+  warning, win,
 }
 
 with test_tabs
@@ -14,7 +15,7 @@ test "a hint finds a finish that the collector didn't use, and aims it only when
   expect hint_of(tab) == "You're on par, with 1 dip to go." and tab.is_disabled("Dip")
   tab.click("Show me")
   expect status_of(tab) == "Try this: Left edge, 1 deep. Lighthouse will float."
-  expect label_of(tab) == "Hint"
+  expect label_of(tab) == "Hint" and not is_helped(tab)
   tab.click("Dip 1 deep")
   expect result_of(tab) == "That's the picture, in 2 dips." and best_of(tab) == "★★★"
   tab.press("h")
@@ -33,7 +34,7 @@ test "a player who's lost can go back for free, and Redo brings the dips back" {
   _ = hint_of(tab)
   tab.press("h")
   tab.reload()
-  expect hint_of(tab) == "You're on par, with 3 dips to go."
+  expect hint_of(tab) == "You're on par, with 3 dips to go.{warning}"
   tab.press("escape")
   win(tab, "bottom 3, left 3, top 1")
   expect best_of(tab) == "★★★"
@@ -42,7 +43,8 @@ test "a player who's lost can go back for free, and Redo brings the dips back" {
 test "a finish that's over par comes with the way back to par" {
   tab = open_game(address: "/?envelope=11")
   play(tab, "{"left 1, ".repeat(6)}top 3, bottom 3, left 3")
-  expect hint_of(tab) == "You can finish in 1 more dip, 6 over par. Undo 9 dips to get back on par."
+  expect hint_of(tab)
+    == "You can finish in 1 more dip, 6 over par. Undo 9 dips to get back on par.{warning}"
   tab.click("Show me")
   expect status_of(tab).starts_with("Try this: Top edge, 1 deep.")
   tab.click("Dip 1 deep")
@@ -129,6 +131,7 @@ test "a held key takes one step of a hint, and no more" {
     tab.key_up(key)
     wait(100ms)
     expect label_of(tab) == label and status_of(tab).starts_with(words)
+    expect is_helped(tab) == (label == "Hint")
   }
 }
 
@@ -136,7 +139,7 @@ test "a double click takes one step of a hint, and no more" {
   tab = open_game(address: "/?envelope=11")
   tab.double_click("Hint")
   wait(100ms)
-  expect label_of(tab) == "Show me" and tab.is_disabled("Dip")
+  expect label_of(tab) == "Show me" and tab.is_disabled("Dip") and not is_helped(tab)
   tab.double_click(css("#hint"))
   wait(100ms)
   expect status_of(tab).starts_with("Try this: Top edge, 3 deep.")

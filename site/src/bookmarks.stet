@@ -5,12 +5,7 @@ import ./rules/puzzle { Puzzle }
 import ./rules/source { Source }
 
 // Each envelope has a key of its own, so that no tab ever rewrites another envelope's dips.
-fn key_for(source: Source) -> Text {
-  match source {
-    :album(number) => "dips/envelope/{number}"
-    :post(seed) => "dips/post/{seed}"
-  }
-}
+fn key_for(source: Source) -> Text { "dips/{source.key()}" }
 
 pub fn reopen(source: Source, puzzle: Puzzle) -> Attempt {
   resume(puzzle, Storage.get(:local, key_for(source)))

@@ -1,15 +1,10 @@
 import test_tabs { BrowserTab, css, wait }
 import ./helpers {
-  aim, balloon_gold, best_of, color_on_envelope, dip, hint_of, is_near, open_game, play, result_of,
-  stamps_of, status_of, tally_of,
+  aim, balloon_gold, best_of, color_on_envelope, dip, hint_of, is_near, open_from_album, open_game,
+  play, result_of, stamps_of, status_of, tally_of,
 }
 
 with test_tabs
-
-fn open_from_album(tab: BrowserTab, number: Int) {
-  tab.click("Album")
-  tab.click(css(".pages li:nth-child({number}) button"))
-}
 
 test "a reload keeps the dips, and a won envelope opens fresh" {
   tab = open_game(address: "/?envelope=11")

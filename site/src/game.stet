@@ -1,10 +1,12 @@
 // The game that's being played.
 import locale
 import router
+import storage
 import extra/undo { History }
 import ./advice
 import ./bookmarks
 import ./collection
+import ./marks
 import ./playback
 import ./rules/attempt { Attempt }
 import ./rules/grid { Dip, Edge }
@@ -37,6 +39,16 @@ pub var aim: Dip? = none
 // Whether that's the dip that Show me chose.
 pub var is_aim_shown = false
 
+// Whether the envelope is marked as helped, which any tab can change.
+var is_marked = false
+live other_tabs = storage.watch(marks.key_prefix, on.outside_change: read_mark())
+
+// Whether this game has been played under the mark. No other tab can take that back.
+pub var has_had_help = false
+
+pub live is_helped = @is_marked or @has_had_help
+pub live would_mark = not @is_helped and not @source.is_lesson()
+
 // The attempt is always at the puzzle that's pictured, and Undo can always get back to its start.
 tested claim @attempt.puzzle == @letter.puzzle
 tested claim @history.can_undo() == (@attempt.dip_count() > 0)
@@ -55,8 +67,37 @@ fn history_of(attempt: Attempt) -> History<Attempt> {
 
 // This is only for a real change, since another tab may have played the same envelope further.
 fn note_change() {
+  read_mark()
+  @has_had_help = @is_helped
+  if @has_had_help {
+    set_mark(if @attempt.outcome() == :matched { :left_won } else { :helped })
+  }
+
   @changes = if bookmarks.keep(@source, @attempt) { :kept } else { :refused }
   @has_link_notice = false
+}
+
+fn read_mark() { @is_marked = marks.mark_of(@source) != :unmarked }
+
+fn set_mark(mark: marks.Mark) {
+  marks.keep(@source, mark)
+  read_mark()
+}
+
+// This is for an envelope that has just been opened.
+fn take_up_mark() {
+  is_fresh = @attempt.dip_count() == 0
+  if is_fresh and marks.mark_of(@source) == :left_won { set_mark(:unmarked) } else { read_mark() }
+  @has_had_help = @is_marked and not is_fresh
+}
+
+task take_up_first_mark { take_up_mark() }
+
+// If another tab ends the mark, a dip that was shown under it mustn't be left to make for free.
+task drop_shown_aim {
+  run while @is_aim_shown and @would_mark
+
+  aim_at(none)
 }
 
 fn read_address() -> Source? {
@@ -88,6 +129,7 @@ task follow_address {
   @attempt = bookmarks.reopen(@source, @letter.puzzle)
   @history = history_of(@attempt)
   @changes = :untouched
+  take_up_mark()
   aim_at(none)
 }
 
@@ -121,7 +163,7 @@ pub fn dip() {
   aim_at(none)
   playback.show(plunge)
   sound.accompany(plunge, @attempt.outcome(), not playback.prefers_stillness())
-  if @attempt.outcome() == :matched { collection.record(@source, @attempt, false) }
+  if @attempt.outcome() == :matched { collection.record(@source, @attempt, @has_had_help) }
 }
 
 // The first press asks where the player stands, and the next acts on the answer.
@@ -134,10 +176,12 @@ pub fn press_hint() {
 fn ask_for_hint() {
   aim_at(none)
   @has_link_notice = false
+  read_mark()
   if @attempt.outcome() != :matched { advice.ask(@attempt) }
 }
 
 fn show(dip: Dip) {
+  if not @source.is_lesson() { set_mark(:helped) }
   aim_at(dip)
   @is_aim_shown = true
 }
@@ -158,5 +202,15 @@ pub fn start_over() { take_back(@attempt.dip_count()) }
 fn take_back(count: Int) {
   for _ in 0..count { @history.undo(edit @attempt) }
   if count > 0 { note_change() }
+  aim_at(none)
+}
+
+// This is for an envelope that has been won.
+pub fn try_unaided() {
+  @attempt = Attempt(@letter.puzzle)
+  @history = history_of(@attempt)
+  @has_had_help = false
+  set_mark(:unmarked)
+  note_change()
   aim_at(none)
 }

@@ -92,10 +92,19 @@ pub fn hint_of(tab: BrowserTab) -> Text {
   status_of(tab)
 }
 
+pub const warning = " Show me limits this win to two stars."
+
+pub fn is_helped(tab: BrowserTab) -> Bool { tab.is_visible(css(".leaf p", text: "Helped")) }
+
 pub fn show_me(tab: BrowserTab) -> Text {
   _ = hint_of(tab)
   tab.click("Show me")
   status_of(tab)
+}
+
+pub fn open_from_album(tab: BrowserTab, number: Int) {
+  tab.click("Album")
+  tab.click(css(".pages li:nth-child({number}) button"))
 }
 
 pub fn point_at(tab: BrowserTab, column: F64, row: F64) {

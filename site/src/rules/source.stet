@@ -23,6 +23,17 @@ pub fn Source.heading(self) -> Text {
   }
 }
 
+// Its name in the browser's storage.
+pub fn Source.key(self) -> Text {
+  match self {
+    :album(number) => "envelope/{number}"
+    :post(seed) => "post/{seed}"
+  }
+}
+
+// The album's first six teach the rules, so being shown a dip there costs nothing.
+pub fn Source.is_lesson(self) -> Bool { self is :album(number) and number <= 6 }
+
 pub fn Source.next(self) -> Source? {
   if self is :album(number) { Source.numbered(number + 1) } else { none }
 }

@@ -21,6 +21,7 @@ pub view AlbumLeaf() {
         role="img"
         aria-label={words.describe_picture(game.letter.puzzle.picture())}
       />
+      if game.is_helped { <p class="helped">"Helped"</p> }
       <figcaption>"Make the envelope look like this."</figcaption>
     </figure>
     <Tally/>

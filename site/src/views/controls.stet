@@ -53,6 +53,7 @@ view Status() {
         "Thinking…"
       } else if advice.answer is some(hint) {
         {words.standing(game.attempt, hint)}
+        if hint.finish is not none and game.would_mark { " Show me limits this win to two stars." }
       } else if game.aim is some(dip) {
         if game.is_aim_shown { "Try this: " }
         {words.forecast(game.attempt.envelope(), dip)}

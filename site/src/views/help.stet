@@ -34,10 +34,16 @@ pub view Help(on.close) {
       </li>
     </ul>
     <p>"Par is the fewest dips that will do, and earns three stars. Up to two over earns two."</p>
-    <h3>"Hints"</h3>
-    <p>
-      "Hint tells you where you stand, for free. Press it again for the way: Show me aims your next dip, or if there's no finish in sight, Go back undoes dips until you're on par."
-    </p>
+    <ul>
+      <li>
+        <b>"Hint. "</b>
+        "It tells you where you stand, for free. Press it again for the way: Show me aims your next dip, or if there's no finish in sight, Go back undoes dips until you're on par."
+      </li>
+      <li>
+        <b>"The cost. "</b>
+        "Except on the album's first six, Show me marks the envelope as helped, and a helped win earns two stars at most. After that win, Try it unaided starts you afresh."
+      </li>
+    </ul>
     <h3>"Keys"</h3>
     <p>"Aim with the arrows, and then dip with Enter or Space."</p>
     <shortcuts.Sheet commands={keys.commands}/>

@@ -16,6 +16,9 @@
 }
 
 .summary { margin-bottom: 0.45em; font-size: 1.1em }
+.summary small { display: block; color: var(--sepia); font-size: 0.9em }
+.onward { display: flex; flex-wrap: wrap; gap: 6px 8px }
+.onward button:not(.primary) { border: 1px solid var(--gilt); background: #fffaee }
 
 .postmark {
   display: grid;

@@ -25,7 +25,7 @@ view Slip(children: view()) {
 
 view Delivered() {
   (dips, par) = (game.attempt.dip_count(), game.attempt.puzzle.par())
-  grade = Grade(dips, par, false)
+  grade = Grade(dips, par, game.has_had_help)
 
   <Slip>
     <p class="postmark"><span>{grade.star_row()}</span><strong>{grade.label}</strong></p>
@@ -36,16 +36,22 @@ view Delivered() {
         } else {
           "You took {dips} dips. It can be done in {par}."
         }
+        if game.has_had_help { <small>"This win was helped."</small> }
       </p>
-      if game.source.next() is some(next) {
-        <button class="primary" autofocus on.click={game.go_to(next)}>
-          "Next envelope"<Icon name={icons.arrow_right}/>
-        </button>
-      } else {
-        <button class="primary" autofocus on.click={game.go_to(game.lucky_dip())}>
-          "Lucky dip"<Icon name={icons.dices}/>
-        </button>
-      }
+      <div class="onward">
+        if game.source.next() is some(next) {
+          <button class="primary" autofocus on.click={game.go_to(next)}>
+            "Next envelope"<Icon name={icons.arrow_right}/>
+          </button>
+        } else {
+          <button class="primary" autofocus on.click={game.go_to(game.lucky_dip())}>
+            "Lucky dip"<Icon name={icons.dices}/>
+          </button>
+        }
+        if game.has_had_help {
+          <button on.click={game.try_unaided()}>"Try it unaided"</button>
+        }
+      </div>
     </div>
   </Slip>
 }

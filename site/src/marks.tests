@@ -1,0 +1,173 @@
+import test_tabs { BrowserTab, css, wait }
+import ./helpers {
+  best_of, dip, hint_of, is_helped, open_from_album, open_game, play, show_me, status_of, tally_of,
+  warning, win,
+}
+
+with test_tabs
+
+const par_on_11 = "top 3, bottom 3, left 3, top 1"
+
+// Painting takes most of these tests' time, so they have few frames and a small window.
+fn open(link: Str) -> BrowserTab {
+  tab = open_game(address: "/?{link}")
+  tab.set_frame_rate(1)
+  tab.resize(700, 400)
+  tab
+}
+
+fn get_help(tab: BrowserTab) {
+  expect show_me(tab).starts_with("Try this:")
+  tab.press("escape")
+}
+
+fn slip_stars(tab: BrowserTab) -> Text { tab.texts(css(".postmark span")).join("") }
+
+test "a helped win earns two stars, and an unaided one can then earn the third" {
+  set_time_limit(120s)
+  tab = open("envelope=11")
+  expect show_me(tab).starts_with("Try this: Top edge, 3 deep.")
+  tab.press("escape")
+  tab.reload()
+  expect is_helped(tab) and hint_of(tab) == "You're on par, with 4 dips to go."
+  win(tab, par_on_11)
+  expect slip_stars(tab) == "★★☆" and tab.is_visible("This win was helped.")
+  tab.click("Undo")
+  win(tab, "top 1")
+  expect slip_stars(tab) == "★★☆" and best_of(tab) == "★★☆"
+  tab.click("Album")
+  expect tab.texts(css("#stars")) == ["2 of 72 stars"]
+  tab.click("Close")
+
+  tab.click("Try it unaided")
+  expect tally_of(tab)[0] == "0" and tab.is_disabled("Redo") and not is_helped(tab)
+  win(tab, "top 3, bottom 4, left 3, top 1, top 1")
+  expect best_of(tab) == "★★☆"
+  expect not tab.is_visible("This win was helped.") and not tab.is_visible("Try it unaided")
+  tab.reload()
+  win(tab, par_on_11)
+  expect best_of(tab) == "★★★"
+  tab.reload()
+  get_help(tab)
+  win(tab, par_on_11)
+  expect slip_stars(tab) == "★★☆" and best_of(tab) == "★★★"
+}
+
+test "Show me is free on the sixth envelope, but not on the seventh or on the post's sixth" {
+  (link, costs) = each(("envelope=6", false), ("envelope=7", true), ("post=6", true))
+  tab = open(link)
+  expect hint_of(tab).ends_with(warning) == costs and not is_helped(tab)
+  tab.click("Show me")
+  expect is_helped(tab) == costs and tab.is_enabled(css("#dip"))
+}
+
+test "the mark survives Undo, Reset and damaged dips, and belongs to one envelope" {
+  tab = open("envelope=11")
+  get_help(tab)
+  for key in ["z", "r"] {
+    dip(tab, "Top", 3)
+    tab.press(key)
+    tab.reload()
+    expect is_helped(tab)
+  }
+
+  dip(tab, "Top", 3)
+  tab.store(:local, "dips/envelope/11", `{"dips":[{"ed`)
+  tab.reload()
+  expect tally_of(tab)[0] == "0" and is_helped(tab)
+  open_from_album(tab, 12)
+  expect not is_helped(tab)
+  tab.visit("/?post=11")
+  expect not is_helped(tab)
+}
+
+test "a return ends the mark only if the envelope was left won" {
+  set_time_limit(120s)
+  (keys, lasts) = each(("", false), ("z", true), ("r", true), ("z y", false))
+  tab = open("envelope=7")
+  for way in ["reload", "album"] {
+    tab.press("r")
+    get_help(tab)
+    win(tab, "left 2, top 2, right 4")
+    for key in keys.words() { tab.press(key) }
+    expect is_helped(tab)
+    if way == "reload" {
+      tab.reload()
+    } else {
+      open_from_album(tab, 8)
+      tab.back()
+    }
+
+    expect is_helped(tab) == lasts and best_of(tab) == "★★☆"
+  }
+}
+
+test "a mark that the browser refuses lasts for the visit, until a win is left" {
+  tab = open("envelope=7")
+  tab.set_storage_full(true)
+  get_help(tab)
+  open_from_album(tab, 8)
+  tab.back()
+  expect is_helped(tab)
+  win(tab, "left 2, top 2, right 4")
+  expect slip_stars(tab) == "★★☆"
+  open_from_album(tab, 8)
+  tab.back()
+  expect not is_helped(tab)
+}
+
+test "a win that's undone keeps its mark, though the storage has filled" {
+  tab = open("envelope=7")
+  get_help(tab)
+  win(tab, "left 2, top 2, right 4")
+  tab.set_storage_full(true)
+  tab.click("Undo")
+  tab.reload()
+  expect is_helped(tab)
+}
+
+test "the mark applies in every tab, and ends in every tab" {
+  set_time_limit(120s)
+  (first, second) = (open("post=20270109"), open("post=20270109"))
+  dip(first, "Left", 1)
+  expect hint_of(first)
+    == "You can finish in 5 more dips, 1 over par. Undo 1 dip to get back on par.{warning}"
+  first.click("Show me")
+  expect status_of(first).starts_with("Try this: Left edge, 2 deep.")
+  wait(100ms)
+  expect is_helped(second) and tally_of(second)[0] == "0"
+  win(second, "left 2, top 2, right 3, right 1, right 2")
+  expect slip_stars(second) == "★★☆" and best_of(second) == "★★☆" and best_of(first) == "★★☆"
+  second.click("Try it unaided")
+  wait(100ms)
+  expect not is_helped(first) and first.is_disabled("Dip")
+}
+
+test "a mark that this tab hasn't heard of still limits its win" {
+  tab = open("envelope=7")
+  play(tab, "left 2, top 2")
+  tab.store(:local, "helped/envelope/7", "yes", is_heard: false)
+  win(tab, "right 4")
+  expect slip_stars(tab) == "★★☆" and best_of(tab) == "★★☆"
+}
+
+test "opening a second tab doesn't turn a helped game into an unaided one" {
+  tab = open("envelope=7")
+  get_help(tab)
+  win(tab, "left 2, top 2, right 4")
+  expect not is_helped(open("envelope=7")) and slip_stars(tab) == "★★☆"
+  tab.click("Undo")
+  if each(false, true) { tab.reload() }
+  win(tab, "right 4")
+  expect slip_stars(tab) == "★★☆" and best_of(tab) == "★★☆"
+}
+
+test "help in another tab doesn't change a win that came before it, and outlasts it" {
+  (winner, other) = (open("envelope=7"), open("envelope=7"))
+  win(winner, "left 2, top 2, right 4")
+  get_help(other)
+  wait(100ms)
+  expect slip_stars(winner) == "★★★" and best_of(winner) == "★★★"
+  winner.reload()
+  expect is_helped(winner)
+}

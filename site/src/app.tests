@@ -1,6 +1,7 @@
-import test_tabs { BrowserTab, css }
+import test_tabs { BoundingBox, BrowserTab, css }
 import ./helpers {
-  aim, balloon_gold, bare_paper, canvas, color_on_envelope, dip, is_near, open_game, status_of,
+  aim, balloon_gold, bare_paper, canvas, color_on_envelope, dip, hint_of, is_helped, is_near,
+  open_game, status_of, warning, win,
 }
 
 with test_tabs
@@ -77,6 +78,57 @@ test "in a window of any size, the whole forecast shows and nothing spills onto 
     for y in [2.0, forecast.height - 2.0] {
       tab.point_at(css("#status span"), forecast.width / 2.0, y)
     }
+  }
+}
+
+// These are the ends of each of the page's three layouts.
+const windows: List<(Int, Int)> = [
+  (320, 256), (320, 640), (559, 540), (560, 256), (1040, 540), (720, 541), (900, 1100), (1280, 800),
+]
+
+test "the longest answer fits, and neither step of a hint moves the basin or a button" {
+  set_time_limit(120s)
+  tab = open_game(address: "/?post=20270109")
+  tab.set_frame_rate(1)
+  dip(tab, "Left", 1)
+  parts = css("#envelope, .controls button")
+  for (width, height) in windows {
+    tab.store(:local, "helped/post/20270109", none)
+    tab.resize(width, height)
+    tab.press("escape")
+    tab.hover("Hint")
+    before = tab.bounding_boxes(parts)
+    expect hint_of(tab).ends_with("get back on par.{warning}")
+      and tab.bounding_boxes(parts) == before
+    expect not tab.overflows_horizontally(css("html, main, #hint"))
+    expect not tab.bounding_box(css("#status span")).overlaps(tab.bounding_box(css(".buttons")))
+    tab.click("Show me")
+    expect is_helped(tab) and tab.bounding_boxes(parts) == before
+  }
+}
+
+fn is_inside(inner: BoundingBox, outer: BoundingBox) -> Bool {
+  outer.x <= inner.x
+    and inner.x + inner.width <= outer.x + outer.width
+    and outer.y <= inner.y
+    and inner.y + inner.height <= outer.y + outer.height
+}
+
+test "the Helped tag and a helped win's slip fit any window, and the tag covers nothing" {
+  set_time_limit(120s)
+  tab = open_game(address: "/?envelope=7")
+  tab.set_frame_rate(1)
+  tab.set_reduced_motion(true)
+  tab.store(:local, "helped/envelope/7", "yes")
+  win(tab, "left 2, top 2, right 4")
+  for (width, height) in windows {
+    tab.resize(width, height)
+    expect not tab.overflows_horizontally(css("html, main, .leaf, .verdict"))
+    expect is_inside(tab.bounding_box(css(".verdict")), tab.bounding_box(canvas()))
+    tag = tab.bounding_box(css(".helped"))
+    expect is_inside(tag, tab.bounding_box(css(".leaf")))
+    others = tab.bounding_boxes(css(".leaf hgroup, .leaf canvas, .tally, .note"))
+    expect not others.any(other => other.overlaps(tag))
   }
 }
 

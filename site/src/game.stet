@@ -10,6 +10,7 @@ import ./marks
 import ./playback
 import ./rules/attempt { Attempt }
 import ./rules/grid { Dip, Edge }
+import ./rules/hint { hint_for }
 import ./rules/source { Source }
 import ./sound
 import ./stage/plunge { Plunge }
@@ -53,6 +54,9 @@ pub live would_mark = not @is_helped and not @source.is_lesson()
 tested claim @attempt.puzzle == @letter.puzzle
 tested claim @history.can_undo() == (@attempt.dip_count() > 0)
 tested claim if @aim is some(aimed) { @attempt.allows(aimed) }
+
+// An answer is always about the position on show.
+tested claim if advice.answer is some(hint) { hint == hint_for(@attempt) }
 
 // Reset and the hints count on undoing every dip, so the history mustn't forget its oldest.
 fn history_of(attempt: Attempt) -> History<Attempt> {

@@ -103,11 +103,7 @@ fn Finder.first_dip(edit self, envelope: Envelope, count: Int) -> Dip? {
   }
 
   for at, edge in Edge.all {
-    invariant @picture == old @picture
-    invariant all_fail_before(at + 1, 1, envelope, @picture, count)
-
     for depth in 1..envelope.sheet.span(edge) + 1 {
-      invariant @picture == old @picture
       invariant all_fail_before(at + 1, depth, envelope, @picture, count)
 
       dip = Dip { edge, depth }

@@ -19,7 +19,7 @@ These fill in what SPEC.md leaves open.
 - It then clings with its full number again, even if it couldn't move.
 - The address takes a set number of wettings, whether or not a stamp is covering it. One more makes it run, and that dip has to be undone.
 - Only the stamps' places have to match the picture, and not their numbers. No envelope has two stamps of one design.
-- Par earns three stars, up to two over earns two, and any other finish earns one.
+- Unaided, par earns three stars, up to two over earns two, and any other finish earns one.
 - The status gives a dip's result only once the showing ends or is cut short.
 - A dip is heard unless the sound is muted, even if the browser had stopped the page's audio.
 - At rest, an unfilled mount's dashes show even over a stamp, but never over a number. Its name is on its largest uncovered part, or is left out if it has none.
@@ -34,14 +34,14 @@ These fill in what SPEC.md leaves open.
 - While that answer shows, the button and H take a second step. Show me aims the finish's first dip, with ties going to Left, Top, Bottom, Right, and then to the shallowest. If there's no finish, Go back makes the undos, for free, and Redo can bring them back.
 - The answer goes after the second step, or when the player aims, undoes, redoes, resets, opens another envelope, or cancels with Esc or a tap on the basin.
 - A held key's repeats do nothing to a hint, and nor does the second click of a double click. So a double click on Hint only asks, and one on Show me or Go back counts as a single click.
-- An answer comes within two seconds. Until then the status says "Thinking…", the page goes on responding, Hint does nothing, and whatever would clear the answer cancels it.
+- An answer comes within two seconds. Until then the status says "Thinking…", the page goes on responding, Hint does nothing, and whatever would clear the answer cancels it. The search runs in a worker. If the worker's script won't load, the page searches by itself, and stands still for that moment.
 
 **Helped wins**
 
 - Show me marks the envelope as helped, even if that dip is never made, except on the album's first six. The first answer warns of that, unless the leaf already says "Helped".
 - A helped win earns its usual stars, but two at most. Its slip says so, and offers Try it unaided, which opens the envelope fresh with nothing to redo.
 - The mark survives Undo, Reset, reloads and damaged kept dips, and applies in every tab. If the browser refuses to keep it, it lasts for the visit. It ends only when an envelope that was left won opens fresh, by that button or on a return. A win that's undone or reset wasn't left won.
-- A game that has been played under the mark stays helped until its own tab opens it again, even if another tab ends the mark, and playing on in it brings the mark back. A mark that comes after a win doesn't change that win.
+- A game that has been played under the mark stays helped until its own tab opens it again, even if another tab ends the mark, and playing on in it brings the mark back. Any other tab loses the mark, along with a dip that Show me had aimed there. A mark that comes after a win doesn't change that win.
 
 **What the browser keeps**
 
@@ -79,8 +79,15 @@ These hold for every envelope and every dip, provided that the call returns. A d
 - Every picture, in the album or from the post, was reached by legal dips, after which the ink hadn't run and no stamp covered the address. That's checked on every call that makes a puzzle, which replays the route and refuses an unfair one.
 - A player wins just when every stamp is in its pictured place and the ink hasn't run, and is stopped just when it has run. So every puzzle can be won, and nobody wins with an address that can't be read.
 - No envelope from the post can be won under its par, which is at least three. That's for any seed that gives an envelope. The proof supposes that replaying a series of dips returns.
-- There's a hint until the game is won. It's either the dip that the collector made from there, which is allowed, or the fewest dips to undo to get back on the collector's route.
-- Stars follow the rule above. A score is only recorded for a win, which relies on Stet's experimental model of a page. Adding one to the scores never loses an earlier one, makes it worse, or changes another envelope's. Saving them is only tested.
+- A win's stars follow the rules above, so one that counts as helped never earns three. Which wins count as helped is only tested.
+- A score is only recorded for a win, which relies on Stet's experimental model of a page. Adding one to the scores never loses an earlier one, makes it worse, or changes another envelope's. Keeping just the fewest dips of each kind of win gives the most stars that any one win earned. Saving them, and looking up an envelope's, are only tested.
+
+**A hint**
+
+- Its finish exists, keeps the ink from running and takes at most par dips, and none is shorter. The dip to show is allowed, starts such a finish, and wins any tie by the rule above.
+- If it has no finish, then no legal dips, up to par of them, make the picture without the ink running.
+- After its undos, what's left of par is enough to finish, and after fewer it isn't. There are no undos just when the dips made and the finish add up to no more than par. That they can't add up to less is proved for the post, and tested for the album.
+- The hint's words, its two steps and its speed are only tested.
 
 **Coming back**
 
@@ -98,18 +105,20 @@ The proofs stop there. None says what the page draws, or which dip a gesture mak
 - That the album's pars are the fewest dips possible. A plain search, which is separate from the post's, checks all 24 in full. It also checks some envelopes from the post.
 - That none of the first six envelopes can be done at par without the rule that it teaches, and that each envelope keeps its number and its par.
 - That the post finds an envelope for a seed, and that a link goes on giving the same one. 105 seeds are pinned, and two of those in the browser too.
-- That following the hints leads to the picture, the forecast's words, and that a score is saved under the right envelope, beside those that were there, for the album and the post.
-- That dips are kept through a reload, Back, other tabs and full storage, and that Undo, Reset and Hint work on them. The longest game that's tested has 3,000 dips.
+- The words of a forecast and of a hint, and that a score is saved under the right envelope, beside those that were there, for the album and the post.
+- A hint's two steps, what clears or cancels it, and held keys and double clicks.
+- The helped mark: its warning, what it survives, what ends it, and how it acts with two tabs or full storage.
+- That dips are kept through a reload, Back, other tabs and full storage, and that Undo, Reset and Hint work on them. The longest game that's tested has 3,001 dips.
 - The stars on the leaf and on Today's post, the notice of a damaged link, and that a result waits for its showing.
-- That the game in play is the pictured one, that its aim is allowed, and that Undo can get back to the start. Those are checked after every event of every page test.
+- That the game in play is the pictured one, that its aim is allowed, that Undo can get back to the start, and that a hint's answer is about the position on show. Those are checked after every event of every page test.
 - The drawing. Tests read pixels back as the digit on a stamp, at rest and in the water, as the depth on the drop, as the landings on five routes, as the dashes of every mount in the album, and as the whole layout of one envelope and its picture. They also check that the animation never overlaps two stamps, and sinks just the squares that the rules wet. The digits' shapes follow Liberation Serif, so those tests may fail with another font.
 - The page: the mouse, touch, keys, held keys, interrupted gestures, windows from 320 by 256 up, all of the album in sight from 1280 by 800 up, and a game through the whole album.
-- That each canvas is painted again if the browser wipes it, that a dip's tones reach the speakers until Undo or Mute, even after the audio was suspended or closed, that each mount's name is whole along every route in the album, and that an envelope comes back still and silent. The scripts in test/ check those, since a page test can't.
+- That each canvas is painted again if the browser wipes it, that a dip's tones reach the speakers until Undo or Mute, even after the audio was suspended or closed, that each mount's name is whole along the hints' route through every envelope in the album, that an envelope comes back still and silent, and that the costliest hints come within two seconds while the page keeps moving. The scripts in test/ check those, since a page test can't.
 
-Dips are also compared with a separate model, on the album's envelopes and on generated ones of any shape from 3 to 8 squares a side. No test checks what the tones sound like.
+Dips are also compared with a separate model, on the album's envelopes and on generated ones of any shape from 3 to 8 squares a side. Hints are compared with a plain search, on the album's first 15 envelopes and on some from the post. No test checks what the tones sound like.
 
 ## The code
 
-In site/src, rules/ has the game and nearly all of its claims, with no vars or views. stage/ has the geometry of the gesture, the animation and the mounts, art/ draws, and views/ has the markup. The files beside them hold the page's state, starting with game.stet. At the top, proofs/ has what the prover saved from its longer searches.
+In site/src, rules/ has the game and nearly all of its claims, with no vars or views. It has two searches: search.stet lists what an envelope can become, for the post, and finish.stet heads for one picture, for the hints. stage/ has the geometry of the gesture, the animation and the mounts, art/ draws, and views/ has the markup. The files beside them hold the page's state, starting with game.stet. At the top, proofs/ has what the prover saved from its longer searches.
 
 The page uses Stet's look, icons, dialog, shortcuts, tooltips and extra/undo. It leaves out toasts, since a forecast or a verdict has to stay for just as long as it's true, and tabs, since the album fits on one sheet.

@@ -2,7 +2,7 @@
 
 A puzzle on a canvas. Dip an envelope in warm water to float its stamps into the layout that the album shows, in few dips, and without washing the address away.
 
-Pull a drop in from any edge, and let go to dip. The buttons do the same, and so do the arrow keys and Enter. You see what a dip will do before you make it. Undo is free, and so is asking where you stand, but being shown a dip limits that win to two stars. The album has 24 envelopes, of which the first six teach the rules. Today's post and Lucky dip make up more, and each has a link that gives a friend the same one. The browser keeps your best scores, and any envelope that you leave half played.
+Pull a drop in from any edge, and let go to dip. The buttons do the same, and so do the arrow keys and Enter. You see what a dip will do before you make it. Undo is free, and so is asking where you stand, but being shown a dip limits that win to two stars. The album has 24 envelopes, of which the first six teach the rules. Today's post and Lucky dip make up more, and each has a link that gives a friend the same one. The browser keeps your best scores, any envelope that you leave half played, and your shortest win on each, which Redo retraces when you come back.
 
 It's written in Stet, whose pages are experimental. It has only been tried in Chromium.
 
@@ -43,6 +43,16 @@ These fill in what SPEC.md leaves open.
 - The mark survives Undo, Reset, reloads and damaged kept dips, and applies in every tab. If the browser refuses to keep it, it lasts for the visit. It ends only when an envelope that was left won opens fresh, by that button or on a return. A win that's undone or reset wasn't left won.
 - A game that has been played under the mark stays helped until its own tab opens it again, even if another tab ends the mark, and playing on in it brings the mark back. Any other tab loses the mark, along with a dip that Show me had aimed there. A mark that comes after a win doesn't change that win.
 
+**Retracing a win**
+
+- The browser keeps the dips of each envelope's shortest win, helped or not, for the album and the post. Among equals it keeps the latest.
+- When the player comes to an envelope and it opens with no dips made, that win waits under Redo. Each Redo makes its next dip, and the last brings up the slip. A half-played envelope opens with nothing to redo. Choosing the envelope that's already open doesn't open it again.
+- From there it's an ordinary game. Undo, Reset and hints leave the win under Redo. A dip of the player's own empties Redo, and so does Try it unaided, until the next time that the envelope opens fresh.
+- While no dips are made and that win waits, the status goes on "Redo retraces your win in 4 dips."
+- Redoing any dip of a helped win marks the envelope as helped again, as Show me does. Otherwise a reload and Redo would turn that win into three stars. It costs nothing while it only waits.
+- A win that Redo finishes isn't a new one, so it changes no score and no kept win.
+- A win from before wins were kept has no dips to retrace, and kept dips that are damaged or don't win count as none. The stars stay, and the next win is kept, whatever its length. If the browser refuses a win's dips, nothing is said, and any earlier win stays.
+
 **What the browser keeps**
 
 - It keeps each envelope's dips, for the album and the post. The envelope comes back as it was left, even with its ink run, and with no animation or sound. Undo, Reset and Hint work on those dips. Undone dips and the aim aren't kept.
@@ -56,6 +66,8 @@ These fill in what SPEC.md leaves open.
 - A game that comes back is exactly what its dips, made legally from the start, would give. Leaving and returning never gains a dip, a wetting or a star.
 - A hint is true of the position on show: its finish exists and none is shorter, "can't" is never wrong, and its undos are the fewest that work.
 - A helped win never earns three stars.
+- What waits under Redo when an envelope opens is a whole win that the player made on that envelope.
+- A kept win is never replaced by a longer one.
 - No best score is ever lost, made worse or given to another envelope, including those that an earlier version saved.
 - Every envelope, picture, par and shared link stays as it is.
 

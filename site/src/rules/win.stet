@@ -1,0 +1,56 @@
+// What's kept of an envelope's shortest win. Like a bookmark, its dips are made again on each
+// return, so no saved text can give a win that the rules wouldn't.
+import json { Json }
+import ./attempt { Attempt }
+import ./grid { Dip }
+import ./puzzle { Puzzle }
+
+pub type Win { pub readonly attempt: Attempt, pub readonly is_helped: Bool }
+  claim @attempt.outcome() == :matched
+
+// There's no default, so that damage can't make a helped win read as unaided.
+data KeptWin { dips: List<Dip>, is_helped: Bool }
+KeptWin is Json { is_saved = true }
+
+pub fn Win.new(attempt: Attempt, is_helped: Bool) -> Win {
+  proved require attempt.outcome() == :matched
+  claim result.attempt == attempt and result.is_helped == is_helped
+
+  Win { attempt, is_helped }
+}
+
+// Returns none if the text is damaged, if a dip isn't allowed, or if the dips don't win.
+pub fn read_win(puzzle: Puzzle, text: Text?) -> Win? {
+  // It's a win on this envelope, with all of the kept dips.
+  claim if result is some(win) {
+    win.attempt.puzzle == puzzle
+      and text is some(written)
+      and json.try_decode<KeptWin>(written) is some(decoded)
+      and decoded.dips == win.attempt.trail.dips
+      and decoded.is_helped == win.is_helped
+  }
+
+  kept = try json.try_decode<KeptWin>(try text)
+  attempt = try Attempt.replayed(puzzle, kept.dips)
+  if attempt.outcome() == :matched { Win(attempt, kept.is_helped) } else { none }
+}
+
+// The text to keep after a new win, given what was kept before it.
+pub fn shortest_of(kept: Text?, latest: Win) -> Text? {
+  spec was = read_win(latest.attempt.puzzle, kept)
+  spec now = read_win(latest.attempt.puzzle, result)
+  claim if was is some(earlier) and earlier.attempt.dip_count() < latest.attempt.dip_count() {
+    now == was
+  } else {
+    now == latest
+  }
+
+  // A kept win is never lost, or replaced by a longer one.
+  claim if was is some(earlier) {
+    now is some(later) and later.attempt.dip_count() <= earlier.attempt.dip_count()
+  }
+
+  best = read_win(latest.attempt.puzzle, kept)
+  if best is some(win) and win.attempt.dip_count() < latest.attempt.dip_count() { return kept }
+  json.encode(KeptWin { dips: latest.attempt.trail.dips, is_helped: latest.is_helped })
+}

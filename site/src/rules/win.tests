@@ -1,0 +1,73 @@
+import ./album
+import ./sketch { read_dips }
+
+const in_four = "top 3, bottom 3, left 3, top 1"
+const in_five = "top 3, bottom 4, left 3, top 1, top 1"
+
+fn long_voyage() -> Puzzle { album.letters[10].puzzle }
+
+fn dips_of(dips: Str) -> List<Dip> { read_dips(dips) else panic("unreadable") }
+
+fn won(puzzle: Puzzle, dips: Str, is_helped: Bool = false) -> Win {
+  attempt = Attempt.replayed(puzzle, dips_of(dips)) else panic("a dip isn't allowed")
+  if attempt.outcome() != :matched { panic("the dips don't win") }
+  Win(attempt, is_helped)
+}
+
+// What's kept after these wins, in turn.
+fn kept_after(wins: [Win]) -> Win? {
+  var text: Text? = none
+  for win in wins { text = shortest_of(text, win) }
+  read_win(wins[0].attempt.puzzle, text)
+}
+
+test "the text that's kept is the dips, and whether they were helped" {
+  win = won(album.letters[1].puzzle, "left 1, bottom 3", is_helped: true)
+  text = `{"dips":[{"edge":"left","depth":1},{"edge":"bottom","depth":3}],"is_helped":true}`
+  expect shortest_of(none, win) == text and read_win(win.attempt.puzzle, text) == win
+}
+
+test "the shorter win is kept, whichever came first and whichever was helped" {
+  short = won(long_voyage(), in_four, is_helped: each(false, true))
+  long = won(long_voyage(), in_five, is_helped: each(false, true))
+  expect kept_after([short, long]) == short and kept_after([long, short]) == short
+}
+
+test "among equals the latest is kept" {
+  first = won(album.letters[1].puzzle, "left 1, bottom 3", is_helped: each(false, true))
+  second = won(album.letters[1].puzzle, "bottom 3, left 1", is_helped: each(false, true))
+  expect kept_after([first, second]) == second and kept_after([second, first]) == first
+}
+
+fn expect_to_count_as_none(text: Text) {
+  expect read_win(long_voyage(), text) is none
+  next = won(long_voyage(), in_five)
+  expect read_win(long_voyage(), shortest_of(text, next)) == next
+}
+
+test "damaged text counts as no win, and gives way to one of any length" {
+  dips = json.encode(dips_of(in_four))
+  expect_to_count_as_none(
+    each(
+      "",
+      "null",
+      `{}`,
+      `{"dips":[],"is_helped":false}`,
+      `{"dips":[{"edge":"top","depth":3},{"edge":"bott`,
+      `{"dips":` + dips + `}`,
+      `{"dips":` + dips + `,"is_helped":null}`,
+    )
+  )
+}
+
+test "so do dips that stop short, run the ink, aren't allowed, go on, or win another envelope" {
+  dips = each(
+    "top 3, bottom 3, left 3",
+    "top 5, top 5",
+    "top 3, left 0, bottom 3, left 3, top 1",
+    "top 3, right 9223372036854775807",
+    "{in_four}, left 3",
+    "left 1, bottom 3",
+  )
+  expect_to_count_as_none(json.encode(KeptWin { dips: dips_of(dips), is_helped: false }))
+}

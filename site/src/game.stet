@@ -12,8 +12,10 @@ import ./rules/attempt { Attempt }
 import ./rules/grid { Dip, Edge }
 import ./rules/hint { hint_for }
 import ./rules/source { Source }
+import ./rules/win { Win }
 import ./sound
 import ./stage/plunge { Plunge }
+import ./wins
 
 // This is fixed when the page opens, so that finishing an envelope doesn't whisk it away.
 var default_source = collection.first_unfinished()
@@ -28,7 +30,10 @@ pub var has_link_notice = @is_link_damaged
 pub var source = @wanted
 pub var letter = @source.letter()
 pub var attempt = bookmarks.reopen(@source, @letter.puzzle)
-pub var history = history_of(@attempt)
+
+// The kept win, for as long as Redo leads to it.
+pub var waiting_win = win_to_retrace(@source, @attempt)
+pub var history = opening_history(@attempt, @waiting_win)
 
 // Whether the player has changed the attempt since it was opened, and if the browser kept that.
 pub type Changes = untouched | kept | refused
@@ -57,6 +62,29 @@ tested claim if @aim is some(aimed) { @attempt.allows(aimed) }
 
 // An answer is always about the position on show.
 tested claim if advice.answer is some(hint) { hint == hint_for(@attempt) }
+
+// Redo leads to the whole of a waiting win, and a game that has begun a helped one is helped.
+tested claim if @waiting_win is some(win) {
+  fully_redone(@history, @attempt) == win.attempt
+    and (@attempt.dip_count() == 0 or @has_had_help or not win.is_helped)
+}
+
+fn fully_redone(take steps: History<Attempt>, take position: Attempt) -> Attempt {
+  while steps.can_redo() { steps.redo(edit position) }
+  position
+}
+
+fn win_to_retrace(opened: Source, start: Attempt) -> Win? {
+  if start.dip_count() == 0 { wins.shortest(opened, start.puzzle) } else { none }
+}
+
+// A win waits as if it had just been made and then reset.
+fn opening_history(start: Attempt, waiting: Win?) -> History<Attempt> {
+  win = waiting else return history_of(start)
+  var steps = history_of(win.attempt), position = copy win.attempt
+  while steps.can_undo() { steps.undo(edit position) }
+  steps
+}
 
 // Reset and the hints count on undoing every dip, so the history mustn't forget its oldest.
 fn history_of(attempt: Attempt) -> History<Attempt> {
@@ -131,7 +159,8 @@ task follow_address {
   @source = @wanted
   @letter = @source.letter()
   @attempt = bookmarks.reopen(@source, @letter.puzzle)
-  @history = history_of(@attempt)
+  @waiting_win = win_to_retrace(@source, @attempt)
+  @history = opening_history(@attempt, @waiting_win)
   @changes = :untouched
   take_up_mark()
   aim_at(none)
@@ -162,12 +191,17 @@ pub fn dip() {
   aimed = @aim else return
   plunge = Plunge(@attempt.envelope(), aimed)
   @history.record(@attempt)
+  @waiting_win = none
   @attempt.dip(aimed)
   note_change()
   aim_at(none)
   playback.show(plunge)
   sound.accompany(plunge, @attempt.outcome(), not playback.prefers_stillness())
-  if @attempt.outcome() == :matched { collection.record(@source, @attempt, @has_had_help) }
+  if @attempt.outcome() == :matched {
+    // If storage is nearly full, the score gets the room.
+    collection.record(@source, @attempt, @has_had_help)
+    wins.keep(@source, Win(@attempt, @has_had_help))
+  }
 }
 
 // The first press asks where the player stands, and the next acts on the answer.
@@ -196,7 +230,12 @@ pub fn undo() {
 }
 
 pub fn redo() {
-  if @history.redo(edit @attempt) { note_change() }
+  if @history.redo(edit @attempt) {
+    // A helped win's dips are help too, or a reload and Redo would give that win three stars.
+    if @waiting_win is some(win) and win.is_helped { @has_had_help = true }
+    note_change()
+  }
+
   aim_at(none)
 }
 
@@ -212,6 +251,7 @@ fn take_back(count: Int) {
 // This is for an envelope that has been won.
 pub fn try_unaided() {
   @attempt = Attempt(@letter.puzzle)
+  @waiting_win = none
   @history = history_of(@attempt)
   @has_had_help = false
   set_mark(:unmarked)

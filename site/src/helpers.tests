@@ -102,6 +102,30 @@ pub fn show_me(tab: BrowserTab) -> Text {
   status_of(tab)
 }
 
+pub const par_on_11 = "top 3, bottom 3, left 3, top 1"
+
+// Painting takes most of a long game's time, so this has few frames and a small window.
+pub fn open_small(link: Str) -> BrowserTab {
+  tab = open_game(address: "/?{link}")
+  tab.set_frame_rate(1)
+  tab.resize(700, 400)
+  tab
+}
+
+pub fn get_help(tab: BrowserTab) {
+  expect show_me(tab).starts_with("Try this:")
+  tab.press("escape")
+}
+
+pub fn slip_stars(tab: BrowserTab) -> Text { tab.texts(css(".postmark span")).join("") }
+
+pub fn album_total(tab: BrowserTab) -> Text {
+  tab.click("Album")
+  total = tab.texts(css("#stars")).join("")
+  tab.click("Close")
+  total
+}
+
 pub fn open_from_album(tab: BrowserTab, number: Int) {
   tab.click("Album")
   tab.click(css(".pages li:nth-child({number}) button"))

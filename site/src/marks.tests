@@ -1,31 +1,14 @@
 import test_tabs { BrowserTab, css, wait }
 import ./helpers {
-  best_of, dip, hint_of, is_helped, open_from_album, open_game, play, show_me, status_of, tally_of,
-  warning, win,
+  best_of, dip, get_help, hint_of, is_helped, open_from_album, open_small, par_on_11, play, show_me,
+  slip_stars, status_of, tally_of, warning, win,
 }
 
 with test_tabs
 
-const par_on_11 = "top 3, bottom 3, left 3, top 1"
-
-// Painting takes most of these tests' time, so they have few frames and a small window.
-fn open(link: Str) -> BrowserTab {
-  tab = open_game(address: "/?{link}")
-  tab.set_frame_rate(1)
-  tab.resize(700, 400)
-  tab
-}
-
-fn get_help(tab: BrowserTab) {
-  expect show_me(tab).starts_with("Try this:")
-  tab.press("escape")
-}
-
-fn slip_stars(tab: BrowserTab) -> Text { tab.texts(css(".postmark span")).join("") }
-
 test "a helped win earns two stars, and an unaided one can then earn the third" {
   set_time_limit(120s)
-  tab = open("envelope=11")
+  tab = open_small("envelope=11")
   expect show_me(tab).starts_with("Try this: Top edge, 3 deep.")
   tab.press("escape")
   tab.reload()
@@ -55,14 +38,14 @@ test "a helped win earns two stars, and an unaided one can then earn the third" 
 
 test "Show me is free on the sixth envelope, but not on the seventh or on the post's sixth" {
   (link, costs) = each(("envelope=6", false), ("envelope=7", true), ("post=6", true))
-  tab = open(link)
+  tab = open_small(link)
   expect hint_of(tab).ends_with(warning) == costs and not is_helped(tab)
   tab.click("Show me")
   expect is_helped(tab) == costs and tab.is_enabled(css("#dip"))
 }
 
 test "the mark survives Undo, Reset and damaged dips, and belongs to one envelope" {
-  tab = open("envelope=11")
+  tab = open_small("envelope=11")
   get_help(tab)
   for key in ["z", "r"] {
     dip(tab, "Top", 3)
@@ -84,7 +67,7 @@ test "the mark survives Undo, Reset and damaged dips, and belongs to one envelop
 test "a return ends the mark only if the envelope was left won" {
   set_time_limit(120s)
   (keys, lasts) = each(("", false), ("z", true), ("r", true), ("z y", false))
-  tab = open("envelope=7")
+  tab = open_small("envelope=7")
   for way in ["reload", "album"] {
     tab.press("r")
     get_help(tab)
@@ -103,7 +86,7 @@ test "a return ends the mark only if the envelope was left won" {
 }
 
 test "a mark that the browser refuses lasts for the visit, until a win is left" {
-  tab = open("envelope=7")
+  tab = open_small("envelope=7")
   tab.set_storage_full(true)
   get_help(tab)
   open_from_album(tab, 8)
@@ -117,7 +100,7 @@ test "a mark that the browser refuses lasts for the visit, until a win is left" 
 }
 
 test "a win that's undone keeps its mark, though the storage has filled" {
-  tab = open("envelope=7")
+  tab = open_small("envelope=7")
   get_help(tab)
   win(tab, "left 2, top 2, right 4")
   tab.set_storage_full(true)
@@ -128,7 +111,7 @@ test "a win that's undone keeps its mark, though the storage has filled" {
 
 test "the mark applies in every tab, and ends in every tab" {
   set_time_limit(120s)
-  (first, second) = (open("post=20270109"), open("post=20270109"))
+  (first, second) = (open_small("post=20270109"), open_small("post=20270109"))
   dip(first, "Left", 1)
   expect hint_of(first)
     == "You can finish in 5 more dips, 1 over par. Undo 1 dip to get back on par.{warning}"
@@ -144,7 +127,7 @@ test "the mark applies in every tab, and ends in every tab" {
 }
 
 test "a mark that this tab hasn't heard of still limits its win" {
-  tab = open("envelope=7")
+  tab = open_small("envelope=7")
   play(tab, "left 2, top 2")
   tab.store(:local, "helped/envelope/7", "yes", is_heard: false)
   win(tab, "right 4")
@@ -152,10 +135,10 @@ test "a mark that this tab hasn't heard of still limits its win" {
 }
 
 test "opening a second tab doesn't turn a helped game into an unaided one" {
-  tab = open("envelope=7")
+  tab = open_small("envelope=7")
   get_help(tab)
   win(tab, "left 2, top 2, right 4")
-  expect not is_helped(open("envelope=7")) and slip_stars(tab) == "★★☆"
+  expect not is_helped(open_small("envelope=7")) and slip_stars(tab) == "★★☆"
   tab.click("Undo")
   if each(false, true) { tab.reload() }
   win(tab, "right 4")
@@ -163,7 +146,7 @@ test "opening a second tab doesn't turn a helped game into an unaided one" {
 }
 
 test "help in another tab doesn't change a win that came before it, and outlasts it" {
-  (winner, other) = (open("envelope=7"), open("envelope=7"))
+  (winner, other) = (open_small("envelope=7"), open_small("envelope=7"))
   win(winner, "left 2, top 2, right 4")
   get_help(other)
   wait(100ms)

@@ -1,10 +1,15 @@
-import test_tabs { BrowserTab }
+import test_tabs { BrowserTab, css }
 import ./helpers {
-  album_total, best_of, dip, get_help, is_helped, open_from_album, open_small, par_on_11, play,
-  slip_stars, stamps_of, tally_of, win,
+  album_total, best_of, dip, get_help, hint_of, status_of, is_helped, open_from_album, open_small,
+  par_on_11, play, slip_stars, stamps_of, tally_of, win,
 }
 
 with test_tabs
+
+const five_on_11 = "top 3, bottom 4, left 3, top 1, top 1"
+const usual = "Pull a drop in from any edge, and let go to dip."
+
+fn offer(dips: Str) -> Text { "{usual} Redo retraces your win in {dips}." }
 
 // Presses Redo until it's disabled, and gives the number of dips that are then made.
 fn retrace(tab: BrowserTab) -> Text {
@@ -17,6 +22,8 @@ test "a win waits under Redo after a reload, and its last dip brings up the slip
   win(tab, par_on_11)
   tab.reload()
   expect tally_of(tab)[0] == "0" and tab.is_disabled("Undo")
+  expect status_of(tab)
+    == "Pull a drop in from any edge, and let go to dip. Redo retraces your win in 4 dips."
   for made in 1..=4 {
     expect slip_stars(tab) == ""
     tab.click("Redo")
@@ -25,6 +32,98 @@ test "a win waits under Redo after a reload, and its last dip brings up the slip
 
   expect slip_stars(tab) == "★★★" and tab.is_disabled("Redo")
   expect album_total(tab) == "3 of 72 stars"
+}
+
+test "turning off empties Redo, and a shorter win is kept but a longer one isn't" {
+  set_time_limit(120s)
+  tab = open_small("envelope=11")
+  win(tab, five_on_11)
+  tab.reload()
+  expect status_of(tab) == offer("5 dips")
+  tab.click("Redo")
+  dip(tab, "Bottom", 3)
+  expect tab.is_disabled("Redo")
+  win(tab, "left 3, top 1")
+  expect slip_stars(tab) == "★★★" and best_of(tab) == "★★★"
+  tab.reload()
+  expect status_of(tab) == offer("4 dips")
+  win(tab, five_on_11)
+  tab.reload()
+  expect status_of(tab) == offer("4 dips")
+}
+
+test "a half-retraced win comes back half played, and waits again once it opens fresh" {
+  tab = open_small("envelope=11")
+  win(tab, par_on_11)
+  tab.reload()
+  for _ in 0..2 { tab.click("Redo") }
+  tab.reload()
+  expect tally_of(tab)[0] == "2" and tab.is_disabled("Redo")
+  tab.click("Reset")
+  expect status_of(tab) == usual
+  tab.reload()
+  expect status_of(tab) == offer("4 dips")
+}
+
+test "the offer outlasts Undo, Reset and a hint, but not a dip of the player's own" {
+  tab = open_small("envelope=2")
+  win(tab, "left 1, bottom 3")
+  tab.reload()
+  tab.click("Redo")
+  expect status_of(tab).ends_with("of 2 stamps in place.")
+  expect hint_of(tab) == "You're on par, with 1 dip to go."
+  for keys in ["z", "y y r", "up escape"] {
+    for key in keys.words() { tab.press(key) }
+    expect status_of(tab) == offer("2 dips")
+  }
+
+  dip(tab, "Left", 1)
+  tab.click("Undo")
+  expect status_of(tab) == usual and retrace(tab) == "1"
+}
+
+test "a win waits after Back, Forward and the album, on the post too" {
+  set_time_limit(120s)
+  tab = open_small("post=20270109")
+  win(tab, "left 2, top 2, right 3, right 1, right 2")
+  open_from_album(tab, 1)
+  expect tab.is_disabled("Redo") and status_of(tab) == usual
+  win(tab, "bottom 2")
+  tab.back()
+  expect status_of(tab) == offer("5 dips")
+  tab.forward()
+  expect status_of(tab) == offer("1 dip")
+  tab.back()
+  expect retrace(tab) == "5" and slip_stars(tab) == "★★★"
+  open_from_album(tab, 1)
+  expect status_of(tab) == offer("1 dip")
+}
+
+test "stars from before have no dips to retrace, and outlast a win's dips that are damaged" {
+  set_time_limit(120s)
+  tab = open_small("envelope=1")
+  tab.store(:local, "scores", `{"fewest_dips":[[11,4]]}`)
+  tab.visit("/?envelope=11")
+  for _ in 0..2 {
+    expect tab.is_disabled("Redo") and status_of(tab) == usual and best_of(tab) == "★★★"
+    win(tab, five_on_11)
+    tab.reload()
+    expect status_of(tab) == offer("5 dips") and best_of(tab) == "★★★"
+    tab.store(:local, "wins/envelope/11", `{"dips":[{"edge":"top","depth":3},{"ed`)
+    tab.reload()
+  }
+}
+
+test "nothing is said if a win's dips are refused, and the earlier win stays" {
+  tab = open_small("envelope=1")
+  tab.store(:local, "scores", `{"fewest_dips":[[1,1]]}`)
+  win(tab, "bottom 1, bottom 2")
+  tab.reload()
+  tab.set_storage_full(true)
+  win(tab, "bottom 2")
+  expect status_of(tab) == "That's the picture, in 1 dip." and tab.count(css("[role=alert]")) == 0
+  tab.reload()
+  expect status_of(tab) == offer("2 dips")
 }
 
 test "of two equal wins, Redo retraces the latest" {
@@ -65,9 +164,9 @@ test "a helped win costs nothing while it only waits, and Try it unaided empties
   tab.reload()
   expect retrace(tab) == "3"
   tab.click("Try it unaided")
-  expect tab.is_disabled("Redo") and not is_helped(tab)
+  expect tab.is_disabled("Redo") and not is_helped(tab) and status_of(tab) == usual
   tab.reload()
-  expect tab.is_enabled("Redo")
+  expect status_of(tab) == offer("3 dips")
   dip(tab, "Left", 2)
   for key in ["z", "y"] { tab.press(key) }
   win(tab, "top 2, right 4")

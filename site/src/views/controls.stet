@@ -63,6 +63,9 @@ view Status() {
         "That link doesn't lead to an envelope, so here is one from your album."
       } else {
         {words.progress(game.attempt)}
+        if game.attempt.dip_count() == 0 and game.waiting_win is some(win) {
+          " Redo retraces your win in {win.attempt.dip_count().with_noun("dip", "dips")}."
+        }
         if game.changes == :refused { " This browser won't keep your dips." }
       }
     </span>

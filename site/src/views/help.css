@@ -1,4 +1,4 @@
-.help { width: 880px; max-width: calc(100vw - 20px); line-height: 1.35 }
+.help { width: 930px; max-width: calc(100vw - 20px); line-height: 1.35 }
 .help p { color: inherit }
 .help ul { padding: 0; list-style: none }
 .help li { margin-block: 0.35em }

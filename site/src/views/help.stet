@@ -43,6 +43,10 @@ pub view Help(on.close) {
         <b>"The cost. "</b>
         "Except on the album's first six, Show me marks the envelope as helped, and a helped win earns two stars at most. After that win, Try it unaided starts you afresh."
       </li>
+      <li>
+        <b>"Retrace. "</b>
+        "When you come back, Redo retraces your shortest win, which counts as help if that win was helped."
+      </li>
     </ul>
     <h3>"Keys"</h3>
     <p>"Aim with the arrows, and then dip with Enter or Space."</p>

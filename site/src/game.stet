@@ -65,7 +65,7 @@ tested claim if advice.answer is some(hint) { hint == hint_for(@attempt) }
 
 // Redo leads to the whole of a waiting win, and a game that has begun a helped one is helped.
 tested claim if @waiting_win is some(win) {
-  fully_redone(@history, @attempt) == win.attempt
+  fully_redone(copy @history, copy @attempt) == win.attempt
     and (@attempt.dip_count() == 0 or @has_had_help or not win.is_helped)
 }
 
@@ -198,9 +198,11 @@ pub fn dip() {
   playback.show(plunge)
   sound.accompany(plunge, @attempt.outcome(), not playback.prefers_stillness())
   if @attempt.outcome() == :matched {
+    win = Win(@attempt, @has_had_help)
+
     // If storage is nearly full, the score gets the room.
     collection.record(@source, @attempt, @has_had_help)
-    wins.keep(@source, Win(@attempt, @has_had_help))
+    wins.keep(@source, win)
   }
 }
 

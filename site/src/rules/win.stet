@@ -35,22 +35,33 @@ pub fn read_win(puzzle: Puzzle, text: Text?) -> Win? {
   if attempt.outcome() == :matched { Win(attempt, kept.is_helped) } else { none }
 }
 
+fn text_of(win: Win) -> Text {
+  json.encode(KeptWin { dips: win.attempt.trail.dips, is_helped: win.is_helped })
+}
+
+// A win comes back exactly as it was made, and a helped one comes back helped.
+proof fn reads_back(win: Win) { claim read_win(win.attempt.puzzle, text_of(win)) == win }
+
 // The text to keep after a new win, given what was kept before it.
 pub fn shortest_of(kept: Text?, latest: Win) -> Text? {
   spec was = read_win(latest.attempt.puzzle, kept)
-  spec now = read_win(latest.attempt.puzzle, result)
-  claim if was is some(earlier) and earlier.attempt.dip_count() < latest.attempt.dip_count() {
-    now == was
-  } else {
-    now == latest
+  claim if read_win(latest.attempt.puzzle, result) returns now {
+    if was is some(earlier) and earlier.attempt.dip_count() < latest.attempt.dip_count() {
+      now == was
+    } else {
+      now == latest
+    }
   }
 
   // A kept win is never lost, or replaced by a longer one.
-  claim if was is some(earlier) {
-    now is some(later) and later.attempt.dip_count() <= earlier.attempt.dip_count()
+  claim if read_win(latest.attempt.puzzle, result) returns now {
+    if was is some(earlier) {
+      now is some(later) and later.attempt.dip_count() <= earlier.attempt.dip_count()
+    }
   }
 
   best = read_win(latest.attempt.puzzle, kept)
   if best is some(win) and win.attempt.dip_count() < latest.attempt.dip_count() { return kept }
-  json.encode(KeptWin { dips: latest.attempt.trail.dips, is_helped: latest.is_helped })
+  proof reads_back(latest)
+  text_of(latest)
 }

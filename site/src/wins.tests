@@ -211,3 +211,15 @@ test "a win that's undone and reset is still kept, and waits after Next envelope
   tab.click("Next envelope")
   expect retrace(tab) == "2" and slip_stars(tab) == "★★★"
 }
+
+test "a held Y retraces a win as far as its slip, and a held Enter presses Redo once" {
+  tab = open_small("envelope=2")
+  win(tab, "left 1, bottom 3")
+  (key, dips, stars) = each(("y", "2", "★★★"), ("enter", "1", ""))
+  tab.reload()
+  tab.focus("Redo")
+  tab.key_down(key)
+  for _ in 0..4 { tab.key_repeat(key) }
+  tab.key_up(key)
+  expect tab.address() == "/?envelope=2" and tally_of(tab)[0] == dips and slip_stars(tab) == stars
+}

@@ -59,7 +59,7 @@ These fill in what SPEC.md leaves open.
 - An envelope opens fresh if it was left won, if its kept dips are damaged, or if one isn't allowed. No score changes.
 - Playing one envelope never erases another's dips or score, even from a second tab. Two tabs on the same envelope each play their own game, and the one that changed last is kept.
 - It keeps the fewest dips of each envelope's unaided wins, and apart from those, of its helped ones. Scores from before there were helped wins count as unaided. The post's go by their number, apart from the album's, whose total is out of 72. The leaf, the album and Today's post show the most stars that any one win earned. A win's stars reach the leaf when its showing ends.
-- The status says so if the browser refuses to keep the dips, and that envelope then opens fresh. A browser that's killed can lose the dips and scores of its last minute. It has no lock on its storage, so of two wins that two tabs save within a few milliseconds, one may be lost.
+- The status says so if the browser refuses to keep the dips, and that envelope then opens fresh. A browser that's killed can lose the dips and scores of its last minute. It has no lock on its storage, so of two wins that two tabs save within a few milliseconds, one's score or dips may be lost.
 
 **What must always hold**
 
@@ -106,6 +106,11 @@ These hold for every envelope and every dip, provided that the call returns. A d
 - A game that's written down as text and read back is exactly the game that was left, even with its ink run. One that was won comes back fresh.
 - Whatever the text holds, the game that it gives has all of its dips or none, made legally from the start, and no dips that win. Storing that text under the right envelope, after each change, is only tested.
 
+**A kept win**
+
+- Whatever its text holds, what's read from it is nothing, or all of its dips, made legally from that envelope's start and ending in a win.
+- After a new win, the text to keep reads back as the earlier one if that was shorter, and otherwise as exactly the new one, with whether it was helped. So it's never lost or made longer. Storing that text under the right envelope, and putting the win under Redo, are only tested.
+
 **A mount**
 
 - The part of a mount that's chosen for its name is inside the mount, and clear of the stamps that it's given. That there's a name whenever there's room, and that it fits, are only tested.
@@ -121,8 +126,9 @@ The proofs stop there. None says what the page draws, or which dip a gesture mak
 - A hint's two steps, what clears or cancels it, and held keys and double clicks.
 - The helped mark: its warning, what it survives, what ends it, and how it acts with two tabs or full storage.
 - That dips are kept through a reload, Back, other tabs and full storage, and that Undo, Reset and Hint work on them. The longest game that's tested has 3,001 dips.
+- That a win waits under Redo by each way of coming to an envelope, what empties Redo, and the status's offer. That a retraced helped win stays helped, and how wins are kept with several tabs, damage or full storage. The longest that's tested has 3,001 dips.
 - The stars on the leaf and on Today's post, the notice of a damaged link, and that a result waits for its showing.
-- That the game in play is the pictured one, that its aim is allowed, that Undo can get back to the start, and that a hint's answer is about the position on show. Those are checked after every event of every page test.
+- That the game in play is the pictured one, that its aim is allowed, that Undo can get back to the start, that Redo leads to the whole of a waiting win, and that a hint's answer is about the position on show. Those are checked after every event of every page test.
 - The drawing. Tests read pixels back as the digit on a stamp, at rest and in the water, as the depth on the drop, as the landings on five routes, as the dashes of every mount in the album, and as the whole layout of one envelope and its picture. They also check that the animation never overlaps two stamps, and sinks just the squares that the rules wet. The digits' shapes follow Liberation Serif, so those tests may fail with another font.
 - The page: the mouse, touch, keys, held keys, interrupted gestures, windows from 320 by 256 up, all of the album in sight from 1280 by 800 up, and a game through the whole album.
 - That each canvas is painted again if the browser wipes it, that a dip's tones reach the speakers until Undo or Mute, even after the audio was suspended or closed, that each mount's name is whole along the hints' route through every envelope in the album, that an envelope comes back still and silent, and that the costliest hints come within two seconds while the page keeps moving. The scripts in test/ check those, since a page test can't.

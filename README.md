@@ -73,7 +73,9 @@ These fill in what SPEC.md leaves open.
 
 ## What's proved
 
-These hold for every envelope and every dip, provided that the call returns. A dip is proved to come to an end, though not that it never panics.
+These hold for every envelope and every dip, provided that the code doesn't crash or run forever. A dip is proved not to run forever.
+
+No proof covers the browser's storage. That scores, dips and wins are saved, and found again under the right envelope, is only tested. They can still be lost, as "What the browser keeps" says.
 
 **A dip**
 
@@ -90,26 +92,28 @@ These hold for every envelope and every dip, provided that the call returns. A d
 
 - Every picture, in the album or from the post, was reached by legal dips, after which the ink hadn't run and no stamp covered the address. That's checked on every call that makes a puzzle, which replays the route and refuses an unfair one.
 - A player wins just when every stamp is in its pictured place and the ink hasn't run, and is stopped just when it has run. So every puzzle can be won, and nobody wins with an address that can't be read.
-- No envelope from the post can be won under its par, which is at least three. That's for any seed that gives an envelope. The proof supposes that replaying a series of dips returns.
+- No envelope from the post can be won under its par, which is at least three.
 - A win's stars follow the rules above, so one that counts as helped never earns three. Which wins count as helped is only tested.
-- A score is only recorded for a win, which relies on Stet's experimental model of a page. Adding one to the scores never loses an earlier one, makes it worse, or changes another envelope's. Keeping just the fewest dips of each kind of win gives the most stars that any one win earned. Saving them, and looking up an envelope's, are only tested.
+- A score is only recorded for a win. That proof relies on Stet's experimental model of a page. That the score is that win's number of dips is only tested.
+- Adding a score never loses an earlier one, makes it worse, or changes another envelope's.
+- An envelope's scores give it the most stars that any one of its wins earned, helped or not.
 
 **A hint**
 
 - Its finish exists, keeps the ink from running and takes at most par dips, and none is shorter. The dip to show is allowed, starts such a finish, and wins any tie by the rule above.
 - If it has no finish, then no legal dips, up to par of them, make the picture without the ink running.
 - After its undos, what's left of par is enough to finish, and after fewer it isn't. There are no undos just when the dips made and the finish add up to no more than par. That they can't add up to less is proved for the post, and tested for the album.
-- The hint's words, its two steps and its speed are only tested.
+- That the hint is about the position on show is only tested, and so are its words, its two steps and its speed.
 
 **Coming back**
 
-- A game that's written down as text and read back is exactly the game that was left, even with its ink run. One that was won comes back fresh.
-- Whatever the text holds, the game that it gives has all of its dips or none, made legally from the start, and no dips that win. Storing that text under the right envelope, after each change, is only tested.
+- A saved game comes back with the same dips, stamps and wettings, even with its ink run. One that was won comes back fresh. That a helped game comes back helped is only tested.
+- Even a damaged save gives either a fresh game, or all of the dips that it holds, made legally from the start. It never gives a game that's already won.
 
 **A kept win**
 
-- Whatever its text holds, what's read from it is nothing, or all of its dips, made legally from that envelope's start and ending in a win.
-- After a new win, the text to keep reads back as the earlier one if that was shorter, and otherwise as exactly the new one, with whether it was helped. So it's never lost or made longer. Storing that text under the right envelope, and putting the win under Redo, are only tested.
+- Even a damaged save gives either no win, or a whole one: all of the dips that it holds, made legally from that envelope's start. That they're the player's own dips, and that they wait under Redo, is only tested.
+- Of a new win and the saved one that was found, the shorter is chosen to keep, or the new one if they're equal. Its dips, and whether it was helped, read back unchanged.
 
 **A mount**
 

@@ -11,6 +11,10 @@ const usual = "Pull a drop in from any edge, and let go to dip."
 
 fn offer(dips: Str) -> Text { "{usual} Redo retraces your win in {dips}." }
 
+fn helped_offer(dips: Str) -> Text {
+  "{usual} Redo retraces your helped win in {dips}, and limits this one to two stars."
+}
+
 // Presses Redo until it's disabled, and gives the number of dips that are then made.
 fn retrace(tab: BrowserTab) -> Text {
   while tab.is_enabled("Redo") { tab.click("Redo") }
@@ -134,6 +138,43 @@ test "of two equal wins, Redo retraces the latest" {
   tab.reload()
   tab.click("Redo")
   expect stamps_of(tab).split_text(", row 1,").list().size == 3
+}
+
+fn return_to_helped_win() -> BrowserTab {
+  tab = open_small("envelope=11")
+  get_help(tab)
+  win(tab, five_on_11)
+  tab.reload()
+  tab
+}
+
+test "the offer of a helped win warns of its cost, until the leaf says Helped" {
+  tab = return_to_helped_win()
+  expect status_of(tab)
+    == "Pull a drop in from any edge, and let go to dip. "
+      + "Redo retraces your helped win in 5 dips, and limits this one to two stars."
+  for label in ["Redo", "Undo"] { tab.click(label) }
+  expect is_helped(tab) and status_of(tab) == offer("5 dips")
+}
+
+test "a player who's warned, and leaves Redo alone, can earn three stars" {
+  tab = return_to_helped_win()
+  expect status_of(tab) == helped_offer("5 dips")
+  win(tab, par_on_11)
+  expect slip_stars(tab) == "★★★"
+  tab.reload()
+  expect status_of(tab) == offer("4 dips")
+}
+
+test "all of that warning shows on a small phone, with no scrolling" {
+  tab = return_to_helped_win()
+  tab.resize(320, 568)
+  tab.reload()
+  words = tab.bounding_box(css("#status span"))
+  expect status_of(tab) == helped_offer("5 dips")
+  expect tab.bounding_box(css("html")).y == 0.0 and words.y + words.height <= 568.0
+  expect not tab.overflows_horizontally(css("html, #status span"))
+  expect not tab.bounding_boxes(css(".leaf, .buttons")).any(other => other.overlaps(words))
 }
 
 test "a helped win is still helped when it's retraced, however it's finished" {

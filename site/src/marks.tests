@@ -1,3 +1,4 @@
+import random
 import test_tabs { BrowserTab, css, wait }
 import ./helpers {
   best_of, dip, get_help, hint_of, is_helped, open_from_album, open_small, par_on_11, play, show_me,
@@ -153,4 +154,45 @@ test "help in another tab doesn't change a win that came before it, and outlasts
   expect slip_stars(winner) == "★★★" and best_of(winner) == "★★★"
   winner.reload()
   expect is_helped(winner)
+}
+
+type Step = redo | undo | reset | own_dip | show_me | reload | mark_elsewhere | unmark_elsewhere
+
+// A step that the status warns of marks the envelope, and no other step in this tab does.
+fn take_step(tab: BrowserTab, step: Step) {
+  was_helped = is_helped(tab)
+  var is_warned = false
+  match step {
+    :redo => {
+      is_warned = status_of(tab).contains("two stars")
+      tab.press("y")
+    }
+    :show_me => if tab.is_enabled("Hint") {
+      is_warned = hint_of(tab).contains("two stars")
+      tab.press("h")
+    }
+    :undo => tab.press("z")
+    :reset => tab.press("r")
+    :own_dip => for key in ["right", "enter"] { tab.press(key) }
+    :reload => tab.reload()
+    :mark_elsewhere => return tab.store(:local, "helped/envelope/7", "yes")
+    :unmark_elsewhere => return tab.store(:local, "helped/envelope/7", none)
+  }
+
+  tab.press("escape")
+  expect is_warned == (is_helped(tab) and not was_helped)
+}
+
+// The steps come from a seed, since the hundreds of runs that parameters get would take minutes.
+test "a press costs a star just when the status has warned of it" {
+  set_time_limit(120s)
+  tab = open_small("envelope=7")
+  dips = `[{"edge":"left","depth":2},{"edge":"top","depth":2},{"edge":"right","depth":4}]`
+  tab.store(:local, "wins/envelope/7", "\{\"dips\":{dips},\"is_helped\":{each(false, true)}}")
+  var rng = random.new(1)
+  for first in Step.all {
+    for step in [Step.reset, :unmark_elsewhere, :reload, first] { take_step(tab, step) }
+    for _ in 0..3 { take_step(tab, Step.all[rng.below(Step.all.size)]) }
+    take_step(tab, :redo)
+  }
 }

@@ -48,7 +48,7 @@ These fill in what SPEC.md leaves open.
 - The browser keeps the dips of each envelope's shortest win, helped or not, for the album and the post. Among equals it keeps the latest.
 - When the player comes to an envelope and it opens with no dips made, that win waits under Redo. Each Redo makes its next dip, and the last brings up the slip. A half-played envelope opens with nothing to redo. Choosing the envelope that's already open doesn't open it again.
 - From there it's an ordinary game. Undo, Reset and hints leave the win under Redo. A dip of the player's own empties Redo, and so does Try it unaided, until the next time that the envelope opens fresh.
-- While no dips are made and that win waits, the status goes on "Redo retraces your win in 4 dips."
+- While no dips are made and that win waits, the status goes on "Redo retraces your win in 4 dips." If that win was helped, and the leaf doesn't already say "Helped", it goes on "Redo retraces your helped win in 4 dips, and limits this one to two stars."
 - Redoing any dip of a helped win marks the envelope as helped again, as Show me does. Otherwise a reload and Redo would turn that win into three stars. It costs nothing while it only waits.
 - A win that Redo finishes isn't a new one, so it changes no score and no kept win.
 - A win from before wins were kept has no dips to retrace, and kept dips that are damaged or don't win count as none. The stars stay, and the next win is kept, whatever its length. If the browser refuses a win's dips, nothing is said, and any earlier win stays.

@@ -207,7 +207,7 @@ test "a helped win costs nothing while it only waits, and Try it unaided empties
   tab.click("Try it unaided")
   expect tab.is_disabled("Redo") and not is_helped(tab) and status_of(tab) == usual
   tab.reload()
-  expect status_of(tab) == offer("3 dips")
+  expect status_of(tab) == helped_offer("3 dips")
   dip(tab, "Left", 2)
   for key in ["z", "y"] { tab.press(key) }
   win(tab, "top 2, right 4")

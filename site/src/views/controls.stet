@@ -64,7 +64,12 @@ view Status() {
       } else {
         {words.progress(game.attempt)}
         if game.attempt.dip_count() == 0 and game.waiting_win is some(win) {
-          " Redo retraces your win in {win.attempt.dip_count().with_noun("dip", "dips")}."
+          dips = win.attempt.dip_count().with_noun("dip", "dips")
+          if win.is_helped and not game.is_helped {
+            " Redo retraces your helped win in {dips}, and limits this one to two stars."
+          } else {
+            " Redo retraces your win in {dips}."
+          }
         }
         if game.changes == :refused { " This browser won't keep your dips." }
       }

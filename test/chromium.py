@@ -3,14 +3,29 @@ import contextlib, fcntl, functools, http.server, json, os, shutil, subprocess, 
 import threading, time
 
 
-class QuietHandler(http.server.SimpleHTTPRequestHandler):
+class Handler(http.server.SimpleHTTPRequestHandler):
+    def do_GET(self):
+        # The browser may have given up on a request that was held.
+        with contextlib.suppress(ConnectionError):
+            self.server.network(self)
+
+    def serve(self):
+        super().do_GET()
+
+    def end_headers(self):
+        # A cached copy would hide what the network does.
+        self.send_header("Cache-Control", "no-store")
+        super().end_headers()
+
     def log_message(self, *_):
         pass
 
 
 class Tab:
-    def __init__(self, commands, replies, origin):
-        self.commands, self.replies, self.origin = commands, replies, origin
+    def __init__(self, commands, replies, server):
+        self.commands, self.replies, self.server = commands, replies, server
+        self.origin = f"http://127.0.0.1:{server.server_port}"
+        self.set_network(Handler.serve)
         self.session, self.sent, self.unread = {}, 0, b""
         target = self.call("Target.createTarget", url="about:blank")["targetId"]
         self.session = self.call("Target.attachToTarget", targetId=target, flatten=True)
@@ -44,6 +59,10 @@ class Tab:
         self.call("Page.navigate", url=self.origin + address)
         self.wait_until("document.querySelector('#envelope')?.width > 300", "the page didn't start")
 
+    def set_network(self, answer):
+        """Each later request is given to `answer`, as a Handler."""
+        self.server.network = answer
+
     def click(self, label):
         self.run(f"""[...document.querySelectorAll("button")]
           .find(button => (button.ariaLabel ?? button.textContent) == {json.dumps(label)}).click()""")
@@ -60,7 +79,7 @@ class Tab:
 @contextlib.contextmanager
 def open_tab():
     program = os.environ.get("CHROME_PATH") or shutil.which("chromium") or sys.exit("no Chromium")
-    handler = functools.partial(QuietHandler, directory=os.environ["SITE"])
+    handler = functools.partial(Handler, directory=os.environ["SITE"])
     server = http.server.ThreadingHTTPServer(("127.0.0.1", 0), handler)
     threading.Thread(target=server.serve_forever, daemon=True).start()
 
@@ -79,7 +98,7 @@ def open_tab():
         for end in (*ends, its_commands, its_replies):
             os.close(end)
         try:
-            yield Tab(commands, replies, f"http://127.0.0.1:{server.server_port}")
+            yield Tab(commands, replies, server)
         finally:
             browser.terminate()
             browser.wait()

@@ -1,11 +1,12 @@
 #!/usr/bin/env -S python3 -B
 """Once the page has loaded, a hint comes within two seconds, whatever the network does."""
 import threading, time
-from chromium import open_tab
+from chromium import Handler, Tab, open_tab
 
 STATUS = "document.querySelector('#status').textContent"
 LABEL = "document.querySelector('#hint').textContent"
 USUAL = "Pull a drop in from any edge, and let go to dip."
+ON_PAR = "You're on par, with 7 dips to go."
 
 # This gives the wait in milliseconds.
 TIME_HINT = f"""(async () => {{
@@ -39,10 +40,52 @@ def hanging(request):
     request.serve()
 
 
+def slow(seconds):
+    def late(request):
+        restored.wait(seconds)
+        request.serve()
+
+    return late
+
+
+def stalling_halfway(request):
+    request.wfile.write(b"HTTP/1.0 200 OK\r\nContent-Type: text/javascript\r\n\r\n(() => {")
+    restored.wait()
+
+
+def gone(request):
+    pass
+
+
+def sign_in_page(request):
+    request.wfile.write(b"HTTP/1.0 200 OK\r\nContent-Type: text/html\r\n\r\n<h1>Sign in</h1>")
+
+
+def failing_late(request):
+    restored.wait(1.9)
+
+
+def failing_then_hanging(request):
+    request.server.network = hanging
+
+
+NETWORKS = [hanging, stalling_halfway, gone, sign_in_page, failing_late, failing_then_hanging]
+NETWORKS += [slow(seconds) for seconds in (0.25, 1, 1.9)]
+
+
+# Aiming cancels the search while it's under way, which ends its worker.
+def ask_and_cancel(tab):
+    tab.run("""(async () => {
+      document.querySelector("#hint").click();
+      await new Promise(resolve => setTimeout(resolve, 40));
+      document.querySelector(".segmented button").click();
+    })()""")
+
+
 with open_tab() as tab:
     tab.visit("/?envelope=24")
     tab.set_network(hanging)
-    expect_hint(tab, "You're on par, with 7 dips to go.")
+    expect_hint(tab, ON_PAR)
     press_escape(tab)
     for label in ["Left", "Left", "Dip 2 deep"]:
         tab.click(label)
@@ -53,3 +96,20 @@ with open_tab() as tab:
     for _ in range(10):
         time.sleep(0.2)
         assert tab.run(STATUS) == USUAL and tab.run(LABEL) == "Hint", tab.run(STATUS)
+
+    # The network goes bad before any hint, after one, or after one that was canceled.
+    for number, network in enumerate(NETWORKS):
+        for earlier in [None, Tab.ask_for_hint, ask_and_cancel]:
+            print(f"network {number}, {network.__name__}, after {earlier and earlier.__name__}")
+            tab.set_network(Handler.serve)
+            tab.visit("/?envelope=24")
+            if earlier:
+                earlier(tab)
+                press_escape(tab)
+            restored.clear()
+            tab.set_network(network)
+            expect_hint(tab, ON_PAR)
+            shown = tab.run(STATUS)
+            restored.set()
+            time.sleep(0.3)
+            assert tab.run(STATUS) == shown and tab.run(LABEL) == "Show me", tab.run(STATUS)

@@ -34,7 +34,7 @@ These fill in what SPEC.md leaves open.
 - While that answer shows, the button and H take a second step. Show me aims the finish's first dip, with ties going to Left, Top, Bottom, Right, and then to the shallowest. If there's no finish, Go back makes the undos, for free, and Redo can bring them back.
 - The answer goes after the second step, or when the player aims, undoes, redoes, resets, opens another envelope, or cancels with Esc or a tap on the basin.
 - A held key's repeats do nothing to a hint, and nor does the second click of a double click. So a double click on Hint only asks, and one on Show me or Go back counts as a single click.
-- An answer comes within two seconds. Until then the status says "Thinking…", the page goes on responding, Hint does nothing, and whatever would clear the answer cancels it. The search runs in a worker. If the worker's script won't load, the page searches by itself, and stands still for that moment.
+- An answer comes within two seconds, whether the network is slow, hanging or gone. Until then the status says "Thinking…", the page goes on responding, Hint does nothing, and whatever would clear the answer cancels it. The search runs in a worker. If the worker hasn't started in 0.3 seconds, as when its script is late, the page searches by itself, and stands still for that moment. A script that arrives after that changes nothing on show, and serves the next hint.
 
 **Helped wins**
 
@@ -65,6 +65,7 @@ These fill in what SPEC.md leaves open.
 
 - A game that comes back is exactly what its dips, made legally from the start, would give. Leaving and returning never gains a dip, a wetting or a star.
 - A hint is true of the position on show: its finish exists and none is shorter, "can't" is never wrong, and its undos are the fewest that work.
+- Once the page has loaded, a hint comes within two seconds, whatever the network does.
 - A helped win never earns three stars.
 - What waits under Redo when an envelope opens is a whole win that the player made on that envelope.
 - A kept win is never replaced by a longer one.

@@ -113,3 +113,16 @@ with open_tab() as tab:
             restored.set()
             time.sleep(0.3)
             assert tab.run(STATUS) == shown and tab.run(LABEL) == "Show me", tab.run(STATUS)
+
+    # A script that's too late for one hint is still taken, so the next needn't stand still.
+    tab.set_network(Handler.serve)
+    tab.visit("/?envelope=24")
+    restored.clear()
+    tab.set_network(slow(1))
+    expect_hint(tab, ON_PAR)
+    press_escape(tab)
+    time.sleep(2)
+    paths = []
+    tab.set_network(lambda request: paths.append(request.path))
+    expect_hint(tab, ON_PAR)
+    assert not any(path.endswith(".js") for path in paths), "the late script was thrown away"

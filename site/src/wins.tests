@@ -177,6 +177,32 @@ test "all of that warning shows on a small phone, with no scrolling" {
   expect not tab.bounding_boxes(css(".leaf, .buttons")).any(other => other.overlaps(words))
 }
 
+test "a helped win doesn't replace an unaided one of the same length" {
+  set_time_limit(120s)
+  tab = open_small("envelope=11")
+  win(tab, par_on_11)
+  tab.reload()
+  get_help(tab)
+  win(tab, par_on_11)
+  tab.reload()
+  expect status_of(tab) == offer("4 dips")
+  expect retrace(tab) == "4" and slip_stars(tab) == "★★★" and not is_helped(tab)
+}
+
+test "a helped win replaces a longer unaided one, and gives way to an unaided equal" {
+  set_time_limit(120s)
+  tab = open_small("envelope=11")
+  win(tab, five_on_11)
+  tab.reload()
+  get_help(tab)
+  win(tab, par_on_11)
+  tab.reload()
+  expect status_of(tab) == helped_offer("4 dips")
+  win(tab, par_on_11)
+  tab.reload()
+  expect status_of(tab) == offer("4 dips")
+}
+
 test "a helped win is still helped when it's retraced, however it's finished" {
   set_time_limit(120s)
   tab = open_small("envelope=7")

@@ -60,6 +60,13 @@ pub fn shortest_of(kept: Text?, latest: Win) -> Text? {
     }
   }
 
+  // An unaided win only ever gives way to a helped one that's shorter.
+  claim if read_win(latest.attempt.puzzle, result) returns now {
+    if was is some(earlier) and now is some(later) and later.is_helped {
+      earlier.is_helped or later.attempt.dip_count() < earlier.attempt.dip_count()
+    }
+  }
+
   best = read_win(latest.attempt.puzzle, kept)
   if best is some(win) and win.attempt.dip_count() < latest.attempt.dip_count() { return kept }
   proof reads_back(latest)

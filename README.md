@@ -45,7 +45,7 @@ These fill in what SPEC.md leaves open.
 
 **Retracing a win**
 
-- The browser keeps the dips of each envelope's shortest win, helped or not, for the album and the post. Among equals it keeps the latest.
+- The browser keeps the dips of each envelope's shortest win, helped or not, for the album and the post. Among equals it keeps an unaided one over a helped one, and otherwise the latest.
 - When the player comes to an envelope and it opens with no dips made, that win waits under Redo. Each Redo makes its next dip, and the last brings up the slip. A half-played envelope opens with nothing to redo. Choosing the envelope that's already open doesn't open it again.
 - From there it's an ordinary game. Undo, Reset and hints leave the win under Redo. A dip of the player's own empties Redo, and so does Try it unaided, until the next time that the envelope opens fresh.
 - While no dips are made and that win waits, the status goes on "Redo retraces your win in 4 dips." If that win was helped, and the leaf doesn't already say "Helped", it goes on "Redo retraces your helped win in 4 dips, and limits this one to two stars."
@@ -68,7 +68,7 @@ These fill in what SPEC.md leaves open.
 - Once the page has loaded, a hint comes within two seconds, whatever the network does.
 - A helped win never earns three stars.
 - What waits under Redo when an envelope opens is a whole win that the player made on that envelope.
-- A kept win is never replaced by a longer one.
+- A kept win is never replaced by a longer one, and an unaided one never by a helped one of the same length.
 - No best score is ever lost, made worse or given to another envelope, including those that an earlier version saved.
 - Every envelope, picture, par and shared link stays as it is.
 
@@ -114,7 +114,7 @@ No proof covers the browser's storage. That scores, dips and wins are saved, and
 **A kept win**
 
 - Even a damaged save gives either no win, or a whole one: all of the dips that it holds, made legally from that envelope's start. That they're the player's own dips, and that they wait under Redo, is only tested.
-- Of a new win and the saved one that was found, the shorter is chosen to keep, or the new one if they're equal. Its dips, and whether it was helped, read back unchanged.
+- Of a new win and the saved one that was found, the shorter is chosen to keep. If they're equal, it's the unaided one if just one was helped, and otherwise the new one. Its dips, and whether it was helped, read back unchanged.
 
 **A mount**
 

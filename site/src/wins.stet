@@ -10,7 +10,7 @@ pub fn shortest(source: Source, puzzle: Puzzle) -> Win? {
   read_win(puzzle, Storage.get(:local, key_for(source)))
 }
 
-// Another tab may have kept a shorter win since this one opened, so that's read again. If the
+// Another tab may have kept a better win since this one opened, so that's read again. If the
 // browser refuses, the earlier win stays.
 pub fn keep(source: Source, win: Win) {
   key = key_for(source)

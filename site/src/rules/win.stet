@@ -42,11 +42,18 @@ fn text_of(win: Win) -> Text {
 // A win comes back exactly as it was made, and a helped one comes back helped.
 proof fn reads_back(win: Win) { claim read_win(win.attempt.puzzle, text_of(win)) == win }
 
+// The lower rank is the better win: the shorter, or among equals the unaided one.
+fn Win.rank(self) -> (Int, Bool) { (@attempt.dip_count(), @is_helped) }
+
 // The text to keep after a new win, given what was kept before it.
 pub fn shortest_of(kept: Text?, latest: Win) -> Text? {
   spec was = read_win(latest.attempt.puzzle, kept)
   claim if read_win(latest.attempt.puzzle, result) returns now {
-    if was is some(earlier) and earlier.attempt.dip_count() < latest.attempt.dip_count() {
+    if was is some(earlier)
+        and (earlier.attempt.dip_count() < latest.attempt.dip_count()
+          or (earlier.attempt.dip_count() == latest.attempt.dip_count()
+            and latest.is_helped
+            and not earlier.is_helped)) {
       now == was
     } else {
       now == latest
@@ -68,7 +75,7 @@ pub fn shortest_of(kept: Text?, latest: Win) -> Text? {
   }
 
   best = read_win(latest.attempt.puzzle, kept)
-  if best is some(win) and win.attempt.dip_count() < latest.attempt.dip_count() { return kept }
+  if best is some(win) and win.rank() < latest.rank() { return kept }
   proof reads_back(latest)
   text_of(latest)
 }

@@ -33,10 +33,17 @@ test "the shorter win is kept, whichever came first and whichever was helped" {
   expect kept_after([short, long]) == short and kept_after([long, short]) == short
 }
 
-test "among equals the latest is kept" {
-  first = won(album.letters[1].puzzle, "left 1, bottom 3", is_helped: each(false, true))
-  second = won(album.letters[1].puzzle, "bottom 3, left 1", is_helped: each(false, true))
+test "among equals that are both helped or both unaided, the latest is kept" {
+  is_helped = each(false, true)
+  first = won(album.letters[1].puzzle, "left 1, bottom 3", is_helped: is_helped)
+  second = won(album.letters[1].puzzle, "bottom 3, left 1", is_helped: is_helped)
   expect kept_after([first, second]) == second and kept_after([second, first]) == first
+}
+
+test "among equals an unaided win is kept over a helped one, whichever came first" {
+  unaided = won(album.letters[1].puzzle, "left 1, bottom 3")
+  helped = won(album.letters[1].puzzle, "bottom 3, left 1", is_helped: true)
+  expect kept_after([unaided, helped]) == unaided and kept_after([helped, unaided]) == unaided
 }
 
 fn expect_to_count_as_none(text: Text) {

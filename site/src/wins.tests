@@ -1,7 +1,7 @@
 import test_tabs { BrowserTab, css }
 import ./helpers {
-  album_total, best_of, dip, get_help, hint_of, status_of, is_helped, open_from_album, open_small,
-  par_on_11, play, slip_stars, stamps_of, tally_of, win,
+  album_total, best_of, dip, get_help, hint_of, status_of, is_helped, open_from_album, open_game,
+  open_small, par_on_11, play, slip_stars, stamps_of, tally_of, title_of, win,
 }
 
 with test_tabs
@@ -289,4 +289,26 @@ test "a held Y retraces a win as far as its slip, and a held Enter presses Redo 
   for _ in 0..4 { tab.key_repeat(key) }
   tab.key_up(key)
   expect tab.address() == "/?envelope=2" and tally_of(tab)[0] == dips and slip_stars(tab) == stars
+}
+
+test "at the bare address, a reload after a win stays on that envelope, and a new visit moves on" {
+  tab = open_game(address: "/")
+  win(tab, "bottom 2")
+  tab.reload()
+  expect title_of(tab) == "First Flight" and status_of(tab) == offer("1 dip")
+  expect title_of(open_game(address: "/")) == "Any Side Up"
+}
+
+test "Back after a reload finds the win that was made at the bare address, which took one step" {
+  tab = open_game(address: "/?envelope=4")
+  tab.visit("/")
+  win(tab, "bottom 2")
+  tab.click("Next envelope")
+  tab.reload()
+  tab.back()
+  expect title_of(tab) == "First Flight" and status_of(tab) == offer("1 dip")
+  tab.forward()
+  expect title_of(tab) == "Any Side Up"
+  for _ in 0..2 { tab.back() }
+  expect tab.address() == "/?envelope=4"
 }

@@ -26,7 +26,8 @@ These fill in what SPEC.md leaves open.
 - Each stamp that a dip would move has its landing outlined in its own color.
 - A shortcut in the middle of a pull ends the pull, so letting go makes no dip.
 - The envelope's description gives each stamp's place, size, number and full glue, for a screen reader.
-- A link that has `post` or `envelope`, but names no envelope, opens the album's first unfinished one and says so. That stays until the player aims, uses a control under the basin or its shortcut, or goes to an envelope by a good link, as the album's buttons do.
+- A new visit to `/` opens the album's first unfinished envelope, and the address changes to name it, in the same step of the browser's history. So a reload, Back or Forward returns to the envelope that was on show there.
+- A link that has `post` or `envelope`, but names no envelope, opens the album's first unfinished one and says so. That stays until the player aims, uses a control under the basin or its shortcut, or goes to an envelope by a good link, as the album's buttons do. Its address is left as it is, so a reload opens whichever is first unfinished by then.
 
 **Hints**
 

@@ -21,8 +21,8 @@ import ./wins
 var default_source = collection.first_unfinished()
 live wanted = read_address() else @default_source
 
-live is_link_damaged =
-  read_address() is none and ["post", "envelope"].any(name => router.query(name) is not none)
+live is_address_bare = ["post", "envelope"].all(name => router.query(name) is none)
+live is_link_damaged = read_address() is none and not @is_address_bare
 
 // Whether the status is still saying that the link led nowhere.
 pub var has_link_notice = @is_link_damaged
@@ -145,11 +145,20 @@ pub fn todays_post() -> Source {
 
 pub fn lucky_dip() -> Source { :post(Random.below(1_000_000)) }
 
-pub fn go_to(next: Source) {
-  match next {
-    :album(number) => router.push("?envelope={number}")
-    :post(seed) => router.push("?post={seed}")
+fn link_to(target: Source) -> Href {
+  match target {
+    :album(number) => "?envelope={number}"
+    :post(seed) => "?post={seed}"
   }
+}
+
+pub fn go_to(next: Source) { router.push(link_to(next)) }
+
+// What a bare address opens changes with the scores, so a reload or Back couldn't return by it.
+task name_envelope {
+  run while @is_address_bare
+
+  router.replace(router.with_current_query(link_to(@default_source)))
 }
 
 task follow_address {

@@ -79,6 +79,16 @@ test "an address that asks for no envelope, or also has a good one, isn't damage
   expect title_of(tab) == title and status_of(tab).starts_with("Pull a drop in")
 }
 
+test "a bare address comes to name its envelope, and a damaged link stays as it is" {
+  tab = open_game(address: "/?from=friend")
+  expect tab.address() == "/?envelope=1&from=friend"
+  tab.visit("/?envelope=25")
+  dip(tab, "Bottom", 2)
+  tab.reload()
+  expect tab.address() == "/?envelope=25"
+  expect title_of(tab) == "Any Side Up" and status_of(tab) == link_notice
+}
+
 test "the notice of a damaged link stays until the player aims or uses a control" {
   set_time_limit(120s)
   tab = open_game()

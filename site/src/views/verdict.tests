@@ -34,14 +34,14 @@ test "a washed-out address is returned to sender, and earns nothing" {
   expect verdict_of(tab) == ["Return to", "That was one wetting too many."]
   tab.click("Take it back")
   expect tally_of(tab) == ["1", "1", "0"]
-  tab.reload()
+  tab.visit("/")
   expect title_of(tab) == "First Flight"
 }
 
 test "a finish is saved at once, and the next visit starts after it" {
   tab = open_game()
   dip(tab, "Bottom", 2)
-  tab.reload()
+  tab.visit("/")
   expect title_of(tab) == "Any Side Up"
 }
 

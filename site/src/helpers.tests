@@ -18,8 +18,8 @@ pub fn canvas() -> Text { css("#envelope") }
 // The canvas's description of the stamps, without its first sentence.
 pub fn stamps_of(tab: BrowserTab) -> Text { tab.name_of(canvas()).cut_text(". ").1 else "" }
 
-// Where a point of an envelope that's `size` squares is on the canvas. In a wide window, the canvas
-// is 3.5 squares taller than the envelope, which starts 0.85 of a square down.
+// Where a point of an envelope that's `size` squares is on the canvas. The canvas is at least 1.7
+// squares wider and 3.5 taller than the envelope, whose middle is 0.9 of a square above its own.
 pub fn on_canvas(
   tab: BrowserTab,
   column: F64,
@@ -27,8 +27,9 @@ pub fn on_canvas(
   size: (F64, F64) = (6.0, 4.0),
 ) -> (F64, F64) {
   box = tab.bounding_box(canvas())
-  square = box.height / (size.1 + 3.5)
-  (box.width / 2.0 + (column - size.0 / 2.0) * square, (row + 0.85) * square)
+  square = min(box.width / (size.0 + 1.7), box.height / (size.1 + 3.5))
+  (across, down) = (column - size.0 / 2.0, row - size.1 / 2.0 - 0.9)
+  (box.width / 2.0 + across * square, box.height / 2.0 + down * square)
 }
 
 pub fn color_on_envelope(tab: BrowserTab, column: F64, row: F64) -> TestColor {

@@ -1,4 +1,4 @@
-import test_tabs { BrowserTab }
+import test_tabs { BrowserTab, open_blank_tab }
 import ./helpers {
   bare_paper, canvas, color_on_envelope, is_near, on_canvas, open_game, point_at, result_of,
   status_of, tally_of,
@@ -71,4 +71,56 @@ test "a second finger is ignored, and a touch that's interrupted makes no dip" {
   expect tab.is_enabled("Dip 2 deep")
   tab.cancel_touch()
   expect tally_of(tab)[0] == "0" and tab.is_disabled("Dip")
+}
+
+fn open_phone() -> BrowserTab {
+  tab = open_blank_tab()
+  tab.add_touch_screen()
+  tab.resize(390, 800)
+  tab.set_frame_rate(1)
+  tab.visit("/?envelope=11")
+  tab
+}
+
+// These two take a point of envelope 11.
+fn touch(tab: BrowserTab, finger: Int, column: F64, row: F64) {
+  (x, y) = on_canvas(tab, column, row, size: (7.0, 5.0))
+  tab.finger_down(canvas(), x, y, finger: finger)
+}
+
+fn slide(tab: BrowserTab, finger: Int, column: F64, row: F64) {
+  (x, y) = on_canvas(tab, column, row, size: (7.0, 5.0))
+  tab.finger_move(canvas(), x, y, finger: finger)
+}
+
+test "a pinch makes no dip, whichever finger lifts first" {
+  tab = open_phone()
+  touch(tab, 1, 3.0, 2.5)
+  touch(tab, 2, 4.0, 2.5)
+  slide(tab, 1, 1.0, 2.5)
+  slide(tab, 2, 6.0, 2.5)
+  for finger in each([1, 2], [2, 1]) { tab.finger_up(finger: finger) }
+  expect tally_of(tab)[0] == "0" and tab.is_disabled("Dip")
+}
+
+fn pull_top_3(tab: BrowserTab) {
+  touch(tab, 1, 3.5, -0.5)
+  slide(tab, 1, 3.5, 3.0)
+  expect status_of(tab).starts_with("Top edge, 3 deep.")
+}
+
+test "a second finger ends a pull for good, and one finger can then make it again" {
+  tab = open_phone()
+  at_rest = tab.screen()
+  pull_top_3(tab)
+  touch(tab, 2, 6.0, 4.0)
+  expect tab.screen() == at_rest
+  tab.finger_up(finger: 2)
+  slide(tab, 1, 3.5, 4.0)
+  expect tab.screen() == at_rest
+  tab.finger_up()
+  expect tab.screen() == at_rest
+  pull_top_3(tab)
+  tab.finger_up()
+  expect tab.stored(:local, "dips/envelope/11") == `{"dips":[{"edge":"top","depth":3}]}`
 }

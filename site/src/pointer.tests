@@ -1,4 +1,5 @@
-import test_tabs { BrowserTab, open_blank_tab }
+import random
+import test_tabs { BrowserTab, css, open_blank_tab }
 import ./helpers {
   bare_paper, canvas, color_on_envelope, is_near, on_canvas, open_game, point_at, result_of,
   status_of, tally_of,
@@ -123,4 +124,49 @@ test "a second finger ends a pull for good, and one finger can then make it agai
   pull_top_3(tab)
   tab.finger_up()
   expect tab.stored(:local, "dips/envelope/11") == `{"dips":[{"edge":"top","depth":3}]}`
+}
+
+type Start = resting | pulling | stopped_by_key
+
+// A touch lasts from when a finger lands on the empty basin until the last one has left. Each pull
+// here aims Left 1, which wets nothing, so the game stays open.
+test "whatever two or three fingers do, they aim and dip nothing, and one can pull afterward" {
+  set_time_limit(120s)
+  start = each(Start.resting, :pulling, :stopped_by_key)
+  tab = open_phone()
+  var rng = random.new(Int(start))
+  for dips in 0..3 {
+    touch(tab, 1, 0.1, 0.5)
+    if start == :pulling { slide(tab, 1, 1.0, 0.5) }
+    if start == :stopped_by_key { tab.press("escape") }
+    touch(tab, 2, 0.1, 1.0)
+    var down = Set.of([1, 2])
+    for _ in 0..6 {
+      finger = 1 + rng.below(3)
+      row = F64(finger) * 0.5
+      if not down.has(finger) {
+        touch(tab, finger, 0.1, row)
+        down.add(finger)
+      } else if down.size > 1 and rng.below(2) == 0 {
+        tab.finger_up(finger: finger)
+        _ = down.swap_remove(finger)
+      } else {
+        slide(tab, finger, 1.0, row)
+      }
+
+      expect tally_of(tab)[0] == "{dips}" and tab.is_disabled(css("#dip"))
+    }
+
+    if dips == 1 {
+      tab.cancel_touch()
+    } else {
+      for finger in down { tab.finger_up(finger: finger) }
+    }
+
+    expect tally_of(tab)[0] == "{dips}" and tab.is_disabled(css("#dip"))
+    touch(tab, 1, 0.1, 0.5)
+    slide(tab, 1, 1.0, 0.5)
+    tab.finger_up()
+    expect tally_of(tab)[0] == "{dips + 1}"
+  }
 }

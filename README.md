@@ -25,6 +25,7 @@ These fill in what SPEC.md leaves open.
 - At rest, an unfilled mount's dashes show even over a stamp, but never over a number. Its name is on its largest uncovered part, or is left out if it has none.
 - Each stamp that a dip would move has its landing outlined in its own color.
 - A shortcut in the middle of a pull ends the pull, so letting go makes no dip.
+- A second finger on the basin ends the pull and cancels the aim. No touch on the basin then aims or dips until every finger has left it. The basin doesn't zoom.
 - The envelope's description gives each stamp's place, size, number and full glue, for a screen reader.
 - A new visit to `/` opens the album's first unfinished envelope, and the address changes to name it, in the same step of the browser's history. So a reload, Back or Forward returns to the envelope that was on show there.
 - A link that has `post` or `envelope`, but names no envelope, opens the album's first unfinished one and says so. That stays until the player aims, uses a control under the basin or its shortcut, or goes to an envelope by a good link, as the album's buttons do. Its address is left as it is, so a reload opens whichever is first unfinished by then.
@@ -70,6 +71,7 @@ These fill in what SPEC.md leaves open.
 - A helped win never earns three stars.
 - What waits under Redo when an envelope opens is a whole win that the player made on that envelope.
 - A kept win is never replaced by a longer one, and an unaided one never by a helped one of the same length.
+- A touch of two or more fingers on the basin never makes a dip.
 - No best score is ever lost, made worse or given to another envelope, including those that an earlier version saved.
 - Every envelope, picture, par and shared link stays as it is.
 

@@ -1,4 +1,5 @@
 // Dipping with a mouse or a finger.
+import browser
 import ./art/drawing { square }
 import ./game
 import ./playback
@@ -6,6 +7,9 @@ import ./stage/pose { Pose }
 import ./stage/pull { Point, Pull }
 
 pub var pull: Pull? = none
+
+// Every finger that's on the basin, whether or not it's pulling.
+var fingers = Set<Int>()
 
 // Enter or Back can change the envelope during a pull, and letting go mustn't then dip it.
 task forget_stale_pull {
@@ -16,7 +20,15 @@ task forget_stale_pull {
 
 pub fn forget_pull() { @pull = none }
 
+// A finger can only start a pull on an empty basin, so a pinch does nothing until it's all over.
 pub fn press(event: PointerEvent) {
+  if event.touch {
+    // If the browser never reported a lift, that mustn't block every later touch.
+    if is_first_on_screen(event) { @fingers = Set() }
+    @fingers.add(event.id)
+    if @fingers.size > 1 { return end_pull() }
+  }
+
   if event.button != 0 or (@pull is not none and not is_pulling(event)) { return }
   playback.cut_short()
   @pull = Pull(game.attempt.envelope().sheet, game.aim, event.id, locate(event))
@@ -31,6 +43,7 @@ pub fn move(event: PointerEvent) {
 
 // A tap on a drop only aims, as that edge's button does, and a tap elsewhere cancels the aim.
 pub fn release(event: PointerEvent) {
+  _ = @fingers.swap_remove(event.id)
   if not is_pulling(event) { return }
   ended = @pull.take() else return
   if ended.has_moved {
@@ -42,9 +55,18 @@ pub fn release(event: PointerEvent) {
   }
 }
 
-pub fn cancel() {
+pub fn cancel(event: PointerEvent) {
+  _ = @fingers.swap_remove(event.id)
+  end_pull()
+}
+
+fn end_pull() {
   forget_pull()
   game.aim_at(none)
+}
+
+fn is_first_on_screen(event: PointerEvent) -> Bool {
+  browser.event_of(event.handle)?.as<browser.PointerEvent>()?.is_primary == true
 }
 
 fn is_pulling(event: PointerEvent) -> Bool { @pull?.pointer == event.id }

@@ -61,14 +61,11 @@ test "clicks on a drop aim deeper without dipping, and a click elsewhere cancels
   expect tally_of(tab)[0] == "0" and tab.is_disabled("Dip")
 }
 
-test "a second finger is ignored, and a touch that's interrupted makes no dip" {
+test "a touch that's interrupted makes no dip" {
   tab = open_game()
   (x, y) = on_canvas(tab, 3.0, 4.5)
   tab.finger_down(canvas(), x, y)
   tab.finger_move(canvas(), x, on_canvas(tab, 3.0, 2.0).1)
-  tab.finger_down(canvas(), 100.0, 100.0, finger: 2)
-  tab.finger_move(canvas(), 400.0, 100.0, finger: 2)
-  tab.finger_up(finger: 2)
   expect tab.is_enabled("Dip 2 deep")
   tab.cancel_touch()
   expect tally_of(tab)[0] == "0" and tab.is_disabled("Dip")

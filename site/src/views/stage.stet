@@ -23,7 +23,7 @@ pub view Stage() {
       on.pointerdown={pointer.press(event)}
       on.pointermove={pointer.move(event)}
       on.pointerup={pointer.release(event)}
-      on.pointercancel={pointer.cancel()}
+      on.pointercancel={pointer.cancel(event)}
       on.touchend={event.prevent_default()}
     ></canvas>
     if playback.showing is none { <Verdict/> }

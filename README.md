@@ -61,6 +61,7 @@ These fill in what SPEC.md leaves open.
 - An envelope opens fresh if it was left won, if its kept dips are damaged, or if one isn't allowed. No score changes.
 - Playing one envelope never erases another's dips or score, even from a second tab. Two tabs on the same envelope each play their own game, and the one that changed last is kept.
 - It keeps the fewest dips of each envelope's unaided wins, and apart from those, of its helped ones. Scores from before there were helped wins count as unaided. The post's go by their number, apart from the album's, whose total is out of 72. The leaf, the album and Today's post show the most stars that any one win earned. A win's stars reach the leaf when its showing ends.
+- Scores are kept in four lists: the album's and the post's, each unaided and helped. A list that's damaged counts as empty, so all of its stars go, and nothing is said. The other lists, kept dips and kept wins stay, but retracing a win doesn't bring its stars back. The next win of that kind starts the list again. The damaged text is then set aside in the browser's storage, as under `scores.unread`, and the page never reads it again.
 - The status says so if the browser refuses to keep the dips, and that envelope then opens fresh. A browser that's killed can lose the dips and scores of its last minute. It has no lock on its storage, so of two wins that two tabs save within a few milliseconds, one's score or dips may be lost.
 
 **What must always hold**

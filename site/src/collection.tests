@@ -1,6 +1,9 @@
 import clock { FakeClock }
 import test_tabs { BrowserTab, css, wait }
-import ./helpers { best_of, dip, make_dips, open_game, route_of, tally_of, win }
+import ./helpers {
+  album_total, best_of, dip, make_dips, open_game, open_small, route_of, slip_stars, status_of,
+  tally_of, win,
+}
 import ./rules/source { Source }
 
 with test_tabs
@@ -116,4 +119,23 @@ test "the leaf, the album and today's post show the most stars that one win earn
   expect best_of(tab) == "★★☆" and todays_stars(tab) == "★★☆"
   expect tab.texts(css(".pages .stars")) == ["★☆☆", "★★☆", "★★★", "★★☆"]
   expect tab.texts(css("#stars")) == ["8 of 72 stars"]
+}
+
+test "damaged scores count as none, and are set aside when a win starts them again" {
+  tab = open_small("envelope=1")
+  win(tab, "bottom 2")
+  damaged = `{"fewest_dips":[[1,1],[11,4`
+  tab.store(:local, "scores", damaged)
+  tab.store(:local, "helped_scores", `{"fewest_dips":[[12,4]]}`)
+  tab.visit("/")
+  expect album_total(tab) == "2 of 72 stars" and tab.count(css("[role=alert]")) == 0
+  expect status_of(tab)
+    == "Pull a drop in from any edge, and let go to dip. Redo retraces your win in 1 dip."
+  tab.click("Redo")
+  expect slip_stars(tab) == "★★★" and best_of(tab) == ""
+  tab.click("Undo")
+  win(tab, "bottom 2")
+  expect album_total(tab) == "5 of 72 stars"
+  expect tab.stored(:local, "scores") == `{"fewest_dips":[[1,1]]}`
+  expect tab.stored(:local, "scores.unread") == damaged
 }

@@ -83,6 +83,9 @@ def ask_and_cancel(tab):
 
 
 with open_tab() as tab:
+    # The scripts run side by side and paint in software, so a small window keeps the times true.
+    size = {"width": 700, "height": 400, "deviceScaleFactor": 1, "mobile": False}
+    tab.call("Emulation.setDeviceMetricsOverride", **size)
     tab.visit("/?envelope=24")
     tab.set_network(hanging)
     expect_hint(tab, ON_PAR)

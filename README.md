@@ -28,7 +28,7 @@ These fill in what SPEC.md leaves open.
 - A second finger on the basin ends the pull and cancels the aim. No touch on the basin then aims or dips until every finger has left it. The basin doesn't zoom.
 - The envelope's description gives each stamp's place, size, number and full glue, for a screen reader.
 - A new visit to `/` opens the album's first unfinished envelope, and the address changes to name it, in the same step of the browser's history. So a reload, Back or Forward returns to the envelope that was on show there.
-- A link that has `post` or `envelope`, but names no envelope, opens the album's first unfinished one and says so. That stays until the player aims, uses a control under the basin or its shortcut, or goes to an envelope by a good link, as the album's buttons do. Its address is left as it is, so a reload opens whichever is first unfinished by then.
+- A link that has `post` or `envelope`, but names no envelope, opens the album's first unfinished one and says so. That stays until the player aims, uses a control under the basin or its shortcut, or goes to an envelope by a good link, as the album's buttons do. Its address is left as it is.
 
 **Hints**
 
@@ -75,6 +75,12 @@ These fill in what SPEC.md leaves open.
 - A touch of two or more fingers on the basin never makes a dip.
 - No best score is ever lost, made worse or given to another envelope, including those that an earlier version saved.
 - Every envelope, picture, par and shared link stays as it is.
+
+## Limits
+
+- Redo's warning is part of the offer to retrace a win, so it hides with the offer while a forecast, a hint or a damaged link's notice shows. Redo still costs the star then.
+- A hint can take over two seconds on a much slower device.
+- Reloading a damaged link opens whichever envelope is first unfinished by then.
 
 ## What's proved
 

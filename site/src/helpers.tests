@@ -1,7 +1,7 @@
 // What the page tests share.
 import test_tabs { BrowserTab, TestColor, css, open_blank_tab, wait }
+import ./rules/examples { dips_of }
 import ./rules/grid { Dip }
-import ./rules/sketch { read_dips }
 import ./rules/source { Source }
 
 // Every frame has to be drawn, so a low rate keeps the tests quick.
@@ -77,7 +77,7 @@ pub fn make_dips(tab: BrowserTab, dips: [Dip]) {
 }
 
 // Makes dips such as "left 2, top 3".
-pub fn play(tab: BrowserTab, dips: Str) { make_dips(tab, read_dips(dips) else panic("unreadable")) }
+pub fn play(tab: BrowserTab, dips: Str) { make_dips(tab, dips_of(dips)) }
 
 pub fn win(tab: BrowserTab, dips: Str) {
   play(tab, dips)

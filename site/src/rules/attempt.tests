@@ -1,17 +1,10 @@
-import ./sketch { read_dips, read_envelope }
-
-fn dips_of(text: Str) -> List<Dip> { read_dips(text) else panic("unreadable") }
+import ./examples { attempt_after, dips_of, envelope_of }
 
 // The crown has to go one square right and one down, and the address can't be wetted at all.
-fn fresh() -> Attempt {
-  start = read_envelope("C....\n.....\n...#.", "C2", 0) else panic("unreadable")
-  Attempt(Puzzle.of(start, dips_of("left 1, left 1, top 1, top 1")) else panic("unfair"))
-}
-
 fn after(dips: Str) -> Attempt {
-  var attempt = fresh()
-  for dip in dips_of(dips) { attempt.dip(dip) }
-  attempt
+  start = envelope_of("C....\n.....\n...#.", "C2", 0)
+  puzzle = Puzzle.of(start, dips_of("left 1, left 1, top 1, top 1")) else panic("unfair")
+  attempt_after(puzzle, dips)
 }
 
 test "any route to the picture matches it, and then there are no more dips" {
@@ -22,7 +15,7 @@ test "any route to the picture matches it, and then there are no more dips" {
 }
 
 test "the picture doesn't count if the dip that made it washed the address away" {
-  start = read_envelope("C.M.\n...#", "C1 M3", 0) else panic("unreadable")
+  start = envelope_of("C.M.\n...#", "C1 M3", 0)
   var attempt = Attempt(Puzzle.of(start, dips_of("left 1")) else panic("unfair"))
   attempt.dip(Dip { edge: :left, depth: 4 })
   expect attempt.envelope().stamps.all(stamp => attempt.puzzle.is_in_place(stamp))

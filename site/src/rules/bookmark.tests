@@ -1,17 +1,8 @@
-import ./album
-import ./sketch { read_dips }
+import ./examples { attempt_after, dips_of, long_voyage, par_on_11 }
 
-fn long_voyage() -> Puzzle { album.letters[10].puzzle }
+fn after(dips: Str) -> Attempt { attempt_after(long_voyage(), dips) }
 
-fn after(dips: Str) -> Attempt {
-  var attempt = Attempt(long_voyage())
-  for dip in read_dips(dips) else panic("unreadable") { attempt.dip(dip) }
-  attempt
-}
-
-fn text_of(dips: Str) -> Text {
-  json.encode(Bookmark { dips: read_dips(dips) else panic("unreadable") })
-}
+fn text_of(dips: Str) -> Text { json.encode(Bookmark { dips: dips_of(dips) }) }
 
 test "the text that's kept is the dips, in order" {
   text = `{"dips":[{"edge":"top","depth":3},{"edge":"bottom","depth":3}]}`
@@ -39,8 +30,8 @@ test "dips that win, or that go on with one that isn't allowed, open a fresh env
     "top 3, left -9223372036854775808",
     "top 3, right 9223372036854775807",
     "top 5, top 5, left 1",
-    "top 3, bottom 3, left 3, top 1",
-    "top 3, bottom 3, left 3, top 1, left 3",
+    par_on_11,
+    "{par_on_11}, left 3",
   )
   expect resume(long_voyage(), text_of(dips)) == Attempt(long_voyage())
 }

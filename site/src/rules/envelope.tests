@@ -1,6 +1,6 @@
 import ./album
+import ./examples { dips_of, envelope_of }
 import ./model { Line, Scatter, Side, is_wet, scattered, squares, whole_rise }
-import ./sketch { read_dips, read_envelope }
 import ./stamp { Design }
 
 fn after(dips: Str) -> Envelope {
@@ -9,8 +9,8 @@ fn after(dips: Str) -> Envelope {
     ...##.
     WW....
     """
-  var envelope = read_envelope(picture, "C1 M3 W2", 1) else panic("unreadable")
-  for dip in read_dips(dips) else panic("unreadable") { envelope = envelope.dipped(dip) }
+  var envelope = envelope_of(picture, "C1 M3 W2", 1)
+  for dip in dips_of(dips) { envelope = envelope.dipped(dip) }
   envelope
 }
 

@@ -1,7 +1,7 @@
 import ./album
-import ./model { Line, fewest_from, first_dips }
+import ./examples { dips_of, envelope_of }
+import ./model { Early, Line, fewest_from, first_dips }
 import ./puzzle { Puzzle }
-import ./sketch { read_dips, read_envelope }
 
 fn shortest_from(envelope: Envelope, puzzle: Puzzle) -> Finish? {
   var finder = Finder(puzzle.route.end().places())
@@ -11,7 +11,7 @@ fn shortest_from(envelope: Envelope, puzzle: Puzzle) -> Finish? {
 fn finish_after(number: Int, dips: Str) -> Text {
   puzzle = album.letters[number - 1].puzzle
   var envelope = copy puzzle.route.start()
-  for dip in read_dips(dips) else panic("unreadable") { envelope = envelope.dipped(dip) }
+  for dip in dips_of(dips) { envelope = envelope.dipped(dip) }
   finish = shortest_from(envelope, puzzle) else return "none"
   "{finish.dips} from {finish.first.edge.name} {finish.first.depth}"
 }
@@ -34,13 +34,9 @@ test "a dip that makes the picture is no finish if it makes the ink run" {
   picture = [Rect(3, 0, 1, 1)]
   for ink in [0, 1] {
     var finder = Finder(picture)
-    expect finder.finishes(read_envelope("C.#.", "C1", ink) else panic("unreadable"), 3)
-      == (ink == 1)
+    expect finder.finishes(envelope_of("C.#.", "C1", ink), 3) == (ink == 1)
   }
 }
-
-// The plain search would take seconds on the later envelopes.
-type Early = Int where 0 <= it <= 14
 
 test "a finish is the one that a plain search finds" (at: Early, wandering: [(Edge, Line); 3]) {
   set_time_limit(120s)

@@ -1,14 +1,9 @@
 import ./album
 import ./envelope { Envelope }
+import ./examples { attempt_after, long_voyage }
 import ./grid { Dip, Edge }
-import ./model { Line, fewest_from }
+import ./model { Early, Line, fewest_from }
 import ./post
-import ./puzzle { Puzzle }
-import ./sketch { read_dips }
-
-fn attempt_after(puzzle: Puzzle, dips: Str) -> Attempt {
-  Attempt.replayed(puzzle, read_dips(dips) else panic("unreadable")) else panic("not allowed")
-}
 
 // The finish's length and the undos.
 fn hint_after(number: Int, dips: Str) -> (Int?, Int) {
@@ -24,7 +19,7 @@ expect hint_after(24, "left 2") == (some(7), 1)
 
 // Nine can never be won, and the one after Left 2 takes five more dips, where par is four.
 test "of the 11 positions that a first dip leads to on envelope 11, 10 have no finish in sight" {
-  start = Attempt(album.letters[10].puzzle)
+  start = Attempt(long_voyage())
   var finishes = Map<Envelope, Bool>()
   for dip in start.envelope().all_dips() {
     attempt = Attempt.replayed(start.puzzle, [dip]) else panic("not allowed")
@@ -41,9 +36,6 @@ fn is_on_par(attempt: Attempt, made: Int) -> Bool {
   fewest_from(attempt.trail.envelopes[made], attempt.puzzle, par - made) is some(dips)
     and made + dips == par
 }
-
-// The plain search would take seconds on the later envelopes.
-type Early = Int where 0 <= it <= 14
 
 test "a player who strays is sent back as far as a plain search says" (
   at: Early,

@@ -113,6 +113,9 @@ fn every_dip(sheet: Rect) -> List<Dip> {
   dips
 }
 
+// An index into the album. This search would take seconds on the later envelopes.
+pub type Early = Int where 0 <= it <= 14
+
 // The rest makes up envelopes to try it on. A sheet's sides vary separately, so most are oblong.
 pub type Side = Int where 3 <= it <= 8
 pub type Line = Int where 0 <= it <= 7

@@ -1,7 +1,7 @@
 import codec
 import sha256
+import ./examples { envelope_of }
 import ./model { fewest_dips }
-import ./sketch { read_envelope }
 
 test "the post brings a puzzle that can't be done in less than its par" {
   puzzle = deliver(each(0, 1, 2, -5, 20270108, Int.max_value()))
@@ -72,12 +72,8 @@ test "a hundred more links still give the envelopes that they first did" {
     == "359f284695188100f4b12470161d93147613baab6790cd637afcacd86ae1ad2e"
 }
 
-fn envelope_of(sketch: Str) -> Envelope {
-  read_envelope(sketch, "C1 M1", 0) else panic("unreadable")
-}
-
 test "a picture appeals more if its stamps have moved, and then if they touch" {
-  points =
-    ["CM...#", ".C..M#", ".CM..#"].map(end => appeal(envelope_of("C..M.#"), envelope_of(end)))
+  start = envelope_of("C..M.#", "C1 M1", 0)
+  points = ["CM...#", ".C..M#", ".CM..#"].map(end => appeal(start, envelope_of(end, "C1 M1", 0)))
   expect points[0] < points[1] < points[2]
 }

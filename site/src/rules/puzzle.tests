@@ -1,9 +1,9 @@
+import ./examples { dips_of, envelope_of }
 import ./grid { Rect }
-import ./sketch { read_dips, read_envelope }
 
 fn picture_by(route: Str) -> List<Rect>? {
-  start = read_envelope("C...\n..#.\n....", "C1", 0) else panic("unreadable")
-  puzzle = try Puzzle.of(start, read_dips(route) else panic("unreadable"))
+  start = envelope_of("C...\n..#.\n....", "C1", 0)
+  puzzle = try Puzzle.of(start, dips_of(route))
   puzzle.picture().map(stamp => stamp.place)
 }
 

@@ -1,8 +1,8 @@
-import ./sketch { read_envelope }
+import ./examples { envelope_of }
 
 // Each square that the crown can reach, and in how many dips.
 fn reach(sketch: Str, glue: Str, ink: Int, max_dips: Int) -> List<(Int, Int)> {
-  start = read_envelope(sketch, glue, ink) else panic("unreadable")
+  start = envelope_of(sketch, glue, ink)
   explore(start, max_dips).map(find => (find.envelope.stamps[0].place.left, find.dips.size))
 }
 

@@ -1,5 +1,7 @@
+import ./examples { envelope_of }
+
 test "a sketch gives each stamp's place and glue" {
-  envelope = read_envelope("WW.L\n.##L", "W2 L3", 1) else panic("unreadable")
+  envelope = envelope_of("WW.L\n.##L", "W2 L3", 1)
   expect envelope.sheet == Rect(0, 0, 4, 2) and envelope.address == Rect(1, 1, 2, 1)
   expect envelope.stamps
     == [Stamp(:whale, Rect(0, 0, 2, 1), 2), Stamp(:lighthouse, Rect(3, 0, 1, 2), 3)]

@@ -1,15 +1,8 @@
 import ./album
-import ./sketch { read_dips }
-
-const in_four = "top 3, bottom 3, left 3, top 1"
-const in_five = "top 3, bottom 4, left 3, top 1, top 1"
-
-fn long_voyage() -> Puzzle { album.letters[10].puzzle }
-
-fn dips_of(dips: Str) -> List<Dip> { read_dips(dips) else panic("unreadable") }
+import ./examples { attempt_after, dips_of, five_on_11, long_voyage, par_on_11, par_on_2 }
 
 fn won(puzzle: Puzzle, dips: Str, is_helped: Bool = false) -> Win {
-  attempt = Attempt.replayed(puzzle, dips_of(dips)) else panic("a dip isn't allowed")
+  attempt = attempt_after(puzzle, dips)
   if attempt.outcome() != :matched { panic("the dips don't win") }
   Win(attempt, is_helped)
 }
@@ -22,38 +15,38 @@ fn kept_after(wins: [Win]) -> Win? {
 }
 
 test "the text that's kept is the dips, and whether they were helped" {
-  win = won(album.letters[1].puzzle, "left 1, bottom 3", is_helped: true)
+  win = won(album.letters[1].puzzle, par_on_2, is_helped: true)
   text = `{"dips":[{"edge":"left","depth":1},{"edge":"bottom","depth":3}],"is_helped":true}`
   expect shortest_of(none, win) == text and read_win(win.attempt.puzzle, text) == win
 }
 
 test "the shorter win is kept, whichever came first and whichever was helped" {
-  short = won(long_voyage(), in_four, is_helped: each(false, true))
-  long = won(long_voyage(), in_five, is_helped: each(false, true))
+  short = won(long_voyage(), par_on_11, is_helped: each(false, true))
+  long = won(long_voyage(), five_on_11, is_helped: each(false, true))
   expect kept_after([short, long]) == short and kept_after([long, short]) == short
 }
 
 test "among equals that are both helped or both unaided, the latest is kept" {
   is_helped = each(false, true)
-  first = won(album.letters[1].puzzle, "left 1, bottom 3", is_helped: is_helped)
+  first = won(album.letters[1].puzzle, par_on_2, is_helped: is_helped)
   second = won(album.letters[1].puzzle, "bottom 3, left 1", is_helped: is_helped)
   expect kept_after([first, second]) == second and kept_after([second, first]) == first
 }
 
 test "among equals an unaided win is kept over a helped one, whichever came first" {
-  unaided = won(album.letters[1].puzzle, "left 1, bottom 3")
+  unaided = won(album.letters[1].puzzle, par_on_2)
   helped = won(album.letters[1].puzzle, "bottom 3, left 1", is_helped: true)
   expect kept_after([unaided, helped]) == unaided and kept_after([helped, unaided]) == unaided
 }
 
 fn expect_to_count_as_none(text: Text) {
   expect read_win(long_voyage(), text) is none
-  next = won(long_voyage(), in_five)
+  next = won(long_voyage(), five_on_11)
   expect read_win(long_voyage(), shortest_of(text, next)) == next
 }
 
 test "damaged text counts as no win, and gives way to one of any length" {
-  dips = json.encode(dips_of(in_four))
+  dips = json.encode(dips_of(par_on_11))
   expect_to_count_as_none(
     each(
       "",
@@ -73,8 +66,8 @@ test "so do dips that stop short, run the ink, aren't allowed, go on, or win ano
     "top 5, top 5",
     "top 3, left 0, bottom 3, left 3, top 1",
     "top 3, right 9223372036854775807",
-    "{in_four}, left 3",
-    "left 1, bottom 3",
+    "{par_on_11}, left 3",
+    par_on_2,
   )
   expect_to_count_as_none(json.encode(KeptWin { dips: dips_of(dips), is_helped: false }))
 }

@@ -1,7 +1,7 @@
 import test_tabs { BrowserTab, css, wait }
 import ./helpers {
-  aim, best_of, dip, hint_of, is_helped, open_game, play, result_of, show_me, status_of, tally_of,
-  warning, win,
+  aim, best_of, dip, dips_made, hint_of, is_helped, open_game, play, result_of, show_me, status_of,
+  tally_of, warning, win,
 }
 
 with test_tabs
@@ -28,9 +28,9 @@ test "a player who's lost can go back for free, and Redo brings the dips back" {
   play(tab, "top 3, left 2, bottom 1")
   expect hint_of(tab) == "The picture can't be made in 4 more dips. Undo 2 dips to get back on par."
   tab.click("Go back")
-  expect tally_of(tab)[0] == "1" and label_of(tab) == "Hint"
+  expect dips_made(tab) == 1 and label_of(tab) == "Hint"
   for label in ["Redo", "Redo"] { tab.click(label) }
-  expect tally_of(tab)[0] == "3"
+  expect dips_made(tab) == 3
   _ = hint_of(tab)
   tab.press("h")
   tab.reload()

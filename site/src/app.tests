@@ -3,6 +3,7 @@ import ./helpers {
   aim, balloon_gold, bare_paper, canvas, color_on_envelope, dip, hint_of, is_helped, is_near,
   open_game, status_of, warning, win,
 }
+import ./rules/examples { par_on_7 }
 
 with test_tabs
 
@@ -120,7 +121,7 @@ test "the Helped tag and a helped win's slip fit any window, and the tag covers 
   tab.set_frame_rate(1)
   tab.set_reduced_motion(true)
   tab.store(:local, "helped/envelope/7", "yes")
-  win(tab, "left 2, top 2, right 4")
+  win(tab, par_on_7)
   for (width, height) in windows {
     tab.resize(width, height)
     expect not tab.overflows_horizontally(css("html, main, .leaf, .verdict"))

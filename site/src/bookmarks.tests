@@ -1,7 +1,7 @@
 import test_tabs { BrowserTab, css, wait }
 import ./helpers {
-  aim, balloon_gold, best_of, color_on_envelope, dip, hint_of, is_near, open_from_album, open_game,
-  play, result_of, stamps_of, status_of, tally_of,
+  aim, balloon_gold, best_of, color_on_envelope, dip, dips_made, hint_of, is_near, open_from_album,
+  open_game, play, press_each, result_of, stamps_of, status_of, tally_of,
 }
 
 with test_tabs
@@ -63,22 +63,22 @@ test "Hint, Undo and Redo work on the dips that came back to the post" {
   on_route = stamps_of(tab)
   dip(tab, "Top", 1)
   tab.visit("/?envelope=5")
-  expect tally_of(tab)[0] == "0"
+  expect dips_made(tab) == 0
   tab.visit("/?post=05")
   expect hint_of(tab).contains("Undo 1 dip to get back on par.")
   for label in ["Undo", "Undo", "Redo"] { tab.click(label) }
   tab.reload()
-  expect tally_of(tab)[0] == "2" and stamps_of(tab) == on_route
+  expect dips_made(tab) == 2 and stamps_of(tab) == on_route
 }
 
 test "a win that's undone is half played again, and one that's redone opens fresh" {
   tab = open_game(address: "/?envelope=1")
   dip(tab, "Bottom", 1)
   dip(tab, "Bottom", 2)
-  (keys, dips) = each(("z", "1"), ("z y", "0"))
-  for key in keys.words() { tab.press(key) }
+  (keys, dips) = each(("z", 1), ("z y", 0))
+  press_each(tab, keys)
   tab.reload()
-  expect tally_of(tab)[0] == dips
+  expect dips_made(tab) == dips
 }
 
 test "two tabs keep their own envelopes' dips" {
@@ -87,17 +87,17 @@ test "two tabs keep their own envelopes' dips" {
   dip(second, "Left", 1)
   for tab in [first, second] {
     tab.reload()
-    expect tally_of(tab)[0] == "1"
+    expect dips_made(tab) == 1
   }
 }
 
 test "a tab that changes nothing leaves another tab's dips on the same envelope" {
   (player, idler) = (open_game(address: "/?envelope=11"), open_game(address: "/?envelope=11"))
   dip(player, "Top", 3)
-  for key in "z y r h escape".words() { idler.press(key) }
+  press_each(idler, "z y r h escape")
   open_from_album(idler, 2)
   idler.back()
-  expect tally_of(idler)[0] == "1"
+  expect dips_made(idler) == 1
 }
 
 test "kept dips that are damaged, not allowed or winning open fresh, and change no score" {
@@ -105,14 +105,14 @@ test "kept dips that are damaged, not allowed or winning open fresh, and change 
   dip(tab, "Bottom", 2)
   top = `{"edge":"top","depth":3}`
   (rest, dips) = each(
-    (`]}`, "1"),
-    (`,{"edge":"top","depth":6}]}`, "0"),
-    (`,{"ed`, "0"),
-    (`,{"edge":"bottom","depth":3},{"edge":"left","depth":3},{"edge":"top","depth":1}]}`, "0"),
+    (`]}`, 1),
+    (`,{"edge":"top","depth":6}]}`, 0),
+    (`,{"ed`, 0),
+    (`,{"edge":"bottom","depth":3},{"edge":"left","depth":3},{"edge":"top","depth":1}]}`, 0),
   )
   tab.store(:local, "dips/envelope/11", `{"dips":[` + top + rest)
   tab.visit("/?envelope=11")
-  expect tally_of(tab)[0] == dips
+  expect dips_made(tab) == dips
   tab.click("Album")
   expect tab.texts(css("#stars")) == ["3 of 72 stars"]
 }
@@ -126,7 +126,7 @@ test "the status says when the dips can't be kept, and the game goes on" {
   dip(tab, "Left", 1)
   expect result_of(tab) == "0 of 1 stamp in place."
   tab.reload()
-  expect tally_of(tab)[0] == "2"
+  expect dips_made(tab) == 2
 }
 
 test "a dip that was undone doesn't come back because the storage was full" {

@@ -1,8 +1,8 @@
 import clock { FakeClock }
 import test_tabs { BrowserTab, css, wait }
 import ./helpers {
-  album_total, best_of, dip, make_dips, open_game, open_small, route_of, slip_stars, status_of,
-  tally_of, win,
+  album_total, best_of, dip, dips_made, make_dips, open_game, open_small, route_of, slip_stars,
+  status_of, tally_of, win,
 }
 import ./rules/source { Source }
 
@@ -91,13 +91,13 @@ test "tabs that play by turns keep every envelope's dips and score" {
 
   for i, tab in tabs {
     tab.reload()
-    expect tally_of(tab)[0] == "1" and best_of(tab) == ""
+    expect dips_made(tab) == 1 and best_of(tab) == ""
     make_dips(tab, routes[i][1..])
   }
 
   for tab in tabs {
     tab.reload()
-    expect tally_of(tab)[0] == "0" and best_of(tab) == "★★★"
+    expect dips_made(tab) == 0 and best_of(tab) == "★★★"
   }
 }
 

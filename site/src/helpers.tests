@@ -1,8 +1,10 @@
 // What the page tests share.
 import test_tabs { BrowserTab, TestColor, css, open_blank_tab, wait }
+import ./art/engravings { color_of }
 import ./rules/examples { dips_of }
 import ./rules/grid { Dip }
 import ./rules/source { Source }
+import ./rules/stamp { Design }
 
 // Every frame has to be drawn, so a low rate keeps the tests quick.
 pub fn open_game(address: Str = "/") -> BrowserTab {
@@ -44,6 +46,10 @@ pub fn is_near(color: TestColor, rgb: Int) -> Bool {
   gaps.all(gap => gap.abs() <= 24)
 }
 
+pub fn rgb_of(design: Design) -> Int {
+  color_of(design)[1..].parse_digits(16) else panic("not a color")
+}
+
 pub const bare_paper = 0xebd9b2
 pub const balloon_gold = 0xc9900c
 
@@ -62,6 +68,13 @@ pub fn best_of(tab: BrowserTab) -> Text { tab.texts(css(".leaf .stars")).join(""
 
 // The dips, the par and the address's wettings.
 pub fn tally_of(tab: BrowserTab) -> List<Text> { tab.texts(css(".tally dd")) }
+
+pub fn dips_made(tab: BrowserTab) -> Int { tally_of(tab)[0].to_int() else panic("not a number") }
+
+// Presses keys such as "up up enter".
+pub fn press_each(tab: BrowserTab, keys: Str) {
+  for key in keys.words() { tab.press(key) }
+}
 
 pub fn aim(tab: BrowserTab, edge: Str, depth: Int) {
   for _ in 0..depth { tab.click(edge) }
@@ -102,8 +115,6 @@ pub fn show_me(tab: BrowserTab) -> Text {
   tab.click("Show me")
   status_of(tab)
 }
-
-pub const par_on_11 = "top 3, bottom 3, left 3, top 1"
 
 // Painting takes most of a long game's time, so this has few frames and a small window.
 pub fn open_small(link: Str) -> BrowserTab {

@@ -1,11 +1,7 @@
-import test_tabs { BrowserTab, wait }
-import ./helpers { dip, open_game, point_at, pull, result_of, status_of, tally_of }
+import test_tabs { wait }
+import ./helpers { dip, dips_made, open_game, point_at, press_each, pull, result_of, status_of }
 
 with test_tabs
-
-fn press_each(tab: BrowserTab, names: Str) {
-  for name in names.words() { tab.press(name) }
-}
 
 test "an envelope can be played with the keys alone" {
   tab = open_game(address: "/?envelope=2")
@@ -13,9 +9,9 @@ test "an envelope can be played with the keys alone" {
   expect status_of(tab) == "Left edge, 1 deep. Lighthouse will float."
   press_each(tab, "enter up up up space")
   expect result_of(tab) == "That's the picture, in 2 dips."
-  for (name, dips) in [("z", "1"), ("y", "2"), ("ctrl+z", "1"), ("r", "0")] {
+  for (name, dips) in [("z", 1), ("y", 2), ("ctrl+z", 1), ("r", 0)] {
     tab.press(name)
-    expect tally_of(tab)[0] == dips
+    expect dips_made(tab) == dips
   }
 }
 
@@ -25,18 +21,18 @@ test "Enter dips after an arrow, and doesn't press the button that was last clic
   dip(tab, "Left", 1)
   tab.click("Undo")
   press_each(tab, "down enter")
-  expect tally_of(tab)[0] == "2"
+  expect dips_made(tab) == 2
 }
 
 test "a pull that a key interrupts makes no dip when it's let go" {
   tab = open_game()
   dip(tab, "Left", 1)
   pull(tab, (3.0, 4.5), (3.0, 3.0))
-  (name, dips) = each(("escape", "1"), ("z", "0"))
+  (name, dips) = each(("escape", 1), ("z", 0))
   tab.press(name)
   point_at(tab, 3.0, 2.0)
   tab.pointer_up()
-  expect tally_of(tab)[0] == dips
+  expect dips_made(tab) == dips
 }
 
 test "letting go after asking for a hint doesn't make the hint's dip" {
@@ -46,7 +42,7 @@ test "letting go after asking for a hint doesn't make the hint's dip" {
   wait(100ms)
   tab.press("h")
   tab.pointer_up()
-  expect tally_of(tab)[0] == "0" and status_of(tab).starts_with("Try this: Left edge, 1 deep.")
+  expect dips_made(tab) == 0 and status_of(tab).starts_with("Try this: Left edge, 1 deep.")
 }
 
 test "after any shortcut, the rest of a pull changes nothing" {
@@ -72,5 +68,5 @@ test "keys don't reach the game from behind the help" {
   expect tab.is_visible("Pull the water up")
   press_each(tab, "r up escape")
   expect not tab.is_visible("Pull the water up")
-  expect tally_of(tab)[0] == "1" and tab.is_disabled("Dip")
+  expect dips_made(tab) == 1 and tab.is_disabled("Dip")
 }

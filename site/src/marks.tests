@@ -1,9 +1,11 @@
+import json
 import random
 import test_tabs { BrowserTab, css, wait }
 import ./helpers {
-  best_of, dip, get_help, hint_of, is_helped, open_from_album, open_small, par_on_11, play, show_me,
-  slip_stars, status_of, tally_of, warning, win,
+  best_of, dip, dips_made, get_help, hint_of, is_helped, open_from_album, open_small, play,
+  press_each, show_me, slip_stars, status_of, warning, win,
 }
+import ./rules/examples { dips_of, five_on_11, par_on_11, par_on_7 }
 
 with test_tabs
 
@@ -24,8 +26,8 @@ test "a helped win earns two stars, and an unaided one can then earn the third" 
   tab.click("Close")
 
   tab.click("Try it unaided")
-  expect tally_of(tab)[0] == "0" and tab.is_disabled("Redo") and not is_helped(tab)
-  win(tab, "top 3, bottom 4, left 3, top 1, top 1")
+  expect dips_made(tab) == 0 and tab.is_disabled("Redo") and not is_helped(tab)
+  win(tab, five_on_11)
   expect best_of(tab) == "★★☆"
   expect not tab.is_visible("This win was helped.") and not tab.is_visible("Try it unaided")
   tab.reload()
@@ -58,7 +60,7 @@ test "the mark survives Undo, Reset and damaged dips, and belongs to one envelop
   dip(tab, "Top", 3)
   tab.store(:local, "dips/envelope/11", `{"dips":[{"ed`)
   tab.reload()
-  expect tally_of(tab)[0] == "0" and is_helped(tab)
+  expect dips_made(tab) == 0 and is_helped(tab)
   open_from_album(tab, 12)
   expect not is_helped(tab)
   tab.visit("/?post=11")
@@ -72,8 +74,8 @@ test "a return ends the mark only if the envelope was left won" {
   for way in ["reload", "album"] {
     tab.press("r")
     get_help(tab)
-    win(tab, "left 2, top 2, right 4")
-    for key in keys.words() { tab.press(key) }
+    win(tab, par_on_7)
+    press_each(tab, keys)
     expect is_helped(tab)
     if way == "reload" {
       tab.reload()
@@ -93,7 +95,7 @@ test "a mark that the browser refuses lasts for the visit, until a win is left" 
   open_from_album(tab, 8)
   tab.back()
   expect is_helped(tab)
-  win(tab, "left 2, top 2, right 4")
+  win(tab, par_on_7)
   expect slip_stars(tab) == "★★☆"
   open_from_album(tab, 8)
   tab.back()
@@ -103,7 +105,7 @@ test "a mark that the browser refuses lasts for the visit, until a win is left" 
 test "a win that's undone keeps its mark, though the storage has filled" {
   tab = open_small("envelope=7")
   get_help(tab)
-  win(tab, "left 2, top 2, right 4")
+  win(tab, par_on_7)
   tab.set_storage_full(true)
   tab.click("Undo")
   tab.reload()
@@ -119,7 +121,7 @@ test "the mark applies in every tab, and ends in every tab" {
   first.click("Show me")
   expect status_of(first).starts_with("Try this: Left edge, 2 deep.")
   wait(100ms)
-  expect is_helped(second) and tally_of(second)[0] == "0"
+  expect is_helped(second) and dips_made(second) == 0
   win(second, "left 2, top 2, right 3, right 1, right 2")
   expect slip_stars(second) == "★★☆" and best_of(second) == "★★☆" and best_of(first) == "★★☆"
   second.click("Try it unaided")
@@ -138,7 +140,7 @@ test "a mark that this tab hasn't heard of still limits its win" {
 test "opening a second tab doesn't turn a helped game into an unaided one" {
   tab = open_small("envelope=7")
   get_help(tab)
-  win(tab, "left 2, top 2, right 4")
+  win(tab, par_on_7)
   expect not is_helped(open_small("envelope=7")) and slip_stars(tab) == "★★☆"
   tab.click("Undo")
   if each(false, true) { tab.reload() }
@@ -148,7 +150,7 @@ test "opening a second tab doesn't turn a helped game into an unaided one" {
 
 test "help in another tab doesn't change a win that came before it, and outlasts it" {
   (winner, other) = (open_small("envelope=7"), open_small("envelope=7"))
-  win(winner, "left 2, top 2, right 4")
+  win(winner, par_on_7)
   get_help(other)
   wait(100ms)
   expect slip_stars(winner) == "★★★" and best_of(winner) == "★★★"
@@ -173,7 +175,7 @@ fn take_step(tab: BrowserTab, step: Step) {
     }
     :undo => tab.press("z")
     :reset => tab.press("r")
-    :own_dip => for key in ["right", "enter"] { tab.press(key) }
+    :own_dip => press_each(tab, "right enter")
     :reload => tab.reload()
     :mark_elsewhere => return tab.store(:local, "helped/envelope/7", "yes")
     :unmark_elsewhere => return tab.store(:local, "helped/envelope/7", none)
@@ -187,7 +189,7 @@ fn take_step(tab: BrowserTab, step: Step) {
 test "a press costs a star just when the status has warned of it" {
   set_time_limit(120s)
   tab = open_small("envelope=7")
-  dips = `[{"edge":"left","depth":2},{"edge":"top","depth":2},{"edge":"right","depth":4}]`
+  dips = json.encode(dips_of(par_on_7))
   tab.store(:local, "wins/envelope/7", "\{\"dips\":{dips},\"is_helped\":{each(false, true)}}")
   var rng = random.new(1)
   for first in Step.all {

@@ -1,8 +1,8 @@
 import random
 import test_tabs { BrowserTab, css, open_blank_tab }
 import ./helpers {
-  bare_paper, canvas, color_on_envelope, is_near, on_canvas, open_game, point_at, result_of,
-  status_of, tally_of,
+  bare_paper, canvas, color_on_envelope, dips_made, is_near, on_canvas, open_game, point_at,
+  result_of, status_of,
 }
 
 with test_tabs
@@ -44,7 +44,7 @@ test "a drop that's put back makes no dip" {
   helpers.pull(tab, bottom_drop, (3.0, 2.0))
   point_at(tab, 3.0, 4.4)
   tab.pointer_up()
-  expect tally_of(tab)[0] == "0" and tab.is_disabled("Dip")
+  expect dips_made(tab) == 0 and tab.is_disabled("Dip")
 }
 
 fn click_at(tab: BrowserTab, point: (F64, F64)) {
@@ -58,7 +58,7 @@ test "clicks on a drop aim deeper without dipping, and a click elsewhere cancels
   click_at(tab, (3.0, 3.0))
   expect tab.is_enabled("Dip 2 deep")
   click_at(tab, (5.0, 0.5))
-  expect tally_of(tab)[0] == "0" and tab.is_disabled("Dip")
+  expect dips_made(tab) == 0 and tab.is_disabled("Dip")
 }
 
 test "a touch that's interrupted makes no dip" {
@@ -68,7 +68,7 @@ test "a touch that's interrupted makes no dip" {
   tab.finger_move(canvas(), x, on_canvas(tab, 3.0, 2.0).1)
   expect tab.is_enabled("Dip 2 deep")
   tab.cancel_touch()
-  expect tally_of(tab)[0] == "0" and tab.is_disabled("Dip")
+  expect dips_made(tab) == 0 and tab.is_disabled("Dip")
 }
 
 fn open_phone() -> BrowserTab {
@@ -98,7 +98,7 @@ test "a pinch makes no dip, whichever finger lifts first" {
   slide(tab, 1, 1.0, 2.5)
   slide(tab, 2, 6.0, 2.5)
   for finger in each([1, 2], [2, 1]) { tab.finger_up(finger: finger) }
-  expect tally_of(tab)[0] == "0" and tab.is_disabled("Dip")
+  expect dips_made(tab) == 0 and tab.is_disabled("Dip")
 }
 
 fn pull_top_3(tab: BrowserTab) {
@@ -151,7 +151,7 @@ test "whatever two or three fingers do, they aim and dip nothing, and one can pu
         slide(tab, finger, 1.0, row)
       }
 
-      expect tally_of(tab)[0] == "{dips}" and tab.is_disabled(css("#dip"))
+      expect dips_made(tab) == dips and tab.is_disabled(css("#dip"))
     }
 
     if dips == 1 {
@@ -160,10 +160,10 @@ test "whatever two or three fingers do, they aim and dip nothing, and one can pu
       for finger in down { tab.finger_up(finger: finger) }
     }
 
-    expect tally_of(tab)[0] == "{dips}" and tab.is_disabled(css("#dip"))
+    expect dips_made(tab) == dips and tab.is_disabled(css("#dip"))
     touch(tab, 1, 0.1, 0.5)
     slide(tab, 1, 1.0, 0.5)
     tab.finger_up()
-    expect tally_of(tab)[0] == "{dips + 1}"
+    expect dips_made(tab) == dips + 1
   }
 }

@@ -1,12 +1,12 @@
 import test_tabs { BrowserTab, css }
 import ./helpers {
-  album_total, best_of, dip, get_help, hint_of, status_of, is_helped, open_from_album, open_game,
-  open_small, par_on_11, play, slip_stars, stamps_of, tally_of, title_of, win,
+  album_total, best_of, dip, dips_made, get_help, hint_of, is_helped, open_from_album, open_game,
+  open_small, play, press_each, slip_stars, stamps_of, status_of, title_of, win,
 }
+import ./rules/examples { five_on_11, par_on_11, par_on_2, par_on_7 }
 
 with test_tabs
 
-const five_on_11 = "top 3, bottom 4, left 3, top 1, top 1"
 const usual = "Pull a drop in from any edge, and let go to dip."
 
 fn offer(dips: Str) -> Text { "{usual} Redo retraces your win in {dips}." }
@@ -16,22 +16,22 @@ fn helped_offer(dips: Str) -> Text {
 }
 
 // Presses Redo until it's disabled, and gives the number of dips that are then made.
-fn retrace(tab: BrowserTab) -> Text {
+fn retrace(tab: BrowserTab) -> Int {
   while tab.is_enabled("Redo") { tab.click("Redo") }
-  tally_of(tab)[0]
+  dips_made(tab)
 }
 
 test "a win waits under Redo after a reload, and its last dip brings up the slip" {
   tab = open_small("envelope=11")
   win(tab, par_on_11)
   tab.reload()
-  expect tally_of(tab)[0] == "0" and tab.is_disabled("Undo")
+  expect dips_made(tab) == 0 and tab.is_disabled("Undo")
   expect status_of(tab)
     == "Pull a drop in from any edge, and let go to dip. Redo retraces your win in 4 dips."
   for made in 1..=4 {
     expect slip_stars(tab) == ""
     tab.click("Redo")
-    expect tally_of(tab)[0] == "{made}"
+    expect dips_made(tab) == made
   }
 
   expect slip_stars(tab) == "★★★" and tab.is_disabled("Redo")
@@ -62,7 +62,7 @@ test "a half-retraced win comes back half played, and waits again once it opens 
   tab.reload()
   for _ in 0..2 { tab.click("Redo") }
   tab.reload()
-  expect tally_of(tab)[0] == "2" and tab.is_disabled("Redo")
+  expect dips_made(tab) == 2 and tab.is_disabled("Redo")
   tab.click("Reset")
   expect status_of(tab) == usual
   tab.reload()
@@ -71,19 +71,19 @@ test "a half-retraced win comes back half played, and waits again once it opens 
 
 test "the offer outlasts Undo, Reset and a hint, but not a dip of the player's own" {
   tab = open_small("envelope=2")
-  win(tab, "left 1, bottom 3")
+  win(tab, par_on_2)
   tab.reload()
   tab.click("Redo")
   expect status_of(tab).ends_with("of 2 stamps in place.")
   expect hint_of(tab) == "You're on par, with 1 dip to go."
   for keys in ["z", "y y r", "up escape"] {
-    for key in keys.words() { tab.press(key) }
+    press_each(tab, keys)
     expect status_of(tab) == offer("2 dips")
   }
 
   dip(tab, "Left", 1)
   tab.click("Undo")
-  expect status_of(tab) == usual and retrace(tab) == "1"
+  expect status_of(tab) == usual and retrace(tab) == 1
 }
 
 test "a win waits after Back, Forward and the album, on the post too" {
@@ -98,7 +98,7 @@ test "a win waits after Back, Forward and the album, on the post too" {
   tab.forward()
   expect status_of(tab) == offer("1 dip")
   tab.back()
-  expect retrace(tab) == "5" and slip_stars(tab) == "★★★"
+  expect retrace(tab) == 5 and slip_stars(tab) == "★★★"
   open_from_album(tab, 1)
   expect status_of(tab) == offer("1 dip")
 }
@@ -132,7 +132,7 @@ test "nothing is said if a win's dips are refused, and the earlier win stays" {
 
 test "of two equal wins, Redo retraces the latest" {
   tab = open_small("envelope=2")
-  win(tab, "left 1, bottom 3")
+  win(tab, par_on_2)
   tab.reload()
   win(tab, "bottom 3, left 1")
   tab.reload()
@@ -186,7 +186,7 @@ test "a helped win doesn't replace an unaided one of the same length" {
   win(tab, par_on_11)
   tab.reload()
   expect status_of(tab) == offer("4 dips")
-  expect retrace(tab) == "4" and slip_stars(tab) == "★★★" and not is_helped(tab)
+  expect retrace(tab) == 4 and slip_stars(tab) == "★★★" and not is_helped(tab)
 }
 
 test "a helped win replaces a longer unaided one, and gives way to an unaided equal" {
@@ -207,11 +207,11 @@ test "a helped win is still helped when it's retraced, however it's finished" {
   set_time_limit(120s)
   tab = open_small("envelope=7")
   get_help(tab)
-  win(tab, "left 2, top 2, right 4")
+  win(tab, par_on_7)
   for keys in ["y y y", "y y", "y y y z", "y r y y"] {
     tab.reload()
     expect not is_helped(tab)
-    for key in keys.words() { tab.press(key) }
+    press_each(tab, keys)
     expect is_helped(tab)
     if keys != "y y y" {
       tab.reload()
@@ -227,29 +227,29 @@ test "a helped win costs nothing while it only waits, and Try it unaided empties
   set_time_limit(120s)
   tab = open_small("envelope=7")
   get_help(tab)
-  win(tab, "left 2, top 2, right 4")
+  win(tab, par_on_7)
   tab.reload()
-  expect retrace(tab) == "3"
+  expect retrace(tab) == 3
   tab.click("Try it unaided")
   expect tab.is_disabled("Redo") and not is_helped(tab) and status_of(tab) == usual
   tab.reload()
   expect status_of(tab) == helped_offer("3 dips")
   dip(tab, "Left", 2)
-  for key in ["z", "y"] { tab.press(key) }
+  press_each(tab, "z y")
   win(tab, "top 2, right 4")
   expect best_of(tab) == "★★★"
   tab.reload()
-  expect retrace(tab) == "3" and slip_stars(tab) == "★★★" and not is_helped(tab)
+  expect retrace(tab) == 3 and slip_stars(tab) == "★★★" and not is_helped(tab)
 }
 
 test "an unaided win that's retraced after Show me is helped that once" {
   tab = open_small("envelope=7")
-  win(tab, "left 2, top 2, right 4")
+  win(tab, par_on_7)
   tab.reload()
   get_help(tab)
-  expect retrace(tab) == "3" and slip_stars(tab) == "★★☆" and best_of(tab) == "★★★"
+  expect retrace(tab) == 3 and slip_stars(tab) == "★★☆" and best_of(tab) == "★★★"
   tab.reload()
-  expect retrace(tab) == "3" and slip_stars(tab) == "★★★"
+  expect retrace(tab) == 3 and slip_stars(tab) == "★★★"
 }
 
 test "tabs that play at once keep the shortest win, and each envelope keeps its own" {
@@ -260,7 +260,7 @@ test "tabs that play at once keep the shortest win, and each envelope keeps its 
   win(quick, par_on_11)
   win(other, "bottom 2")
   win(slow, "top 1")
-  for (tab, dips) in [(slow, "4"), (quick, "4"), (other, "1")] {
+  for (tab, dips) in [(slow, 4), (quick, 4), (other, 1)] {
     tab.reload()
     expect retrace(tab) == dips
   }
@@ -271,24 +271,24 @@ test "tabs that play at once keep the shortest win, and each envelope keeps its 
 
 test "a win that's undone and reset is still kept, and waits after Next envelope" {
   tab = open_small("envelope=2")
-  win(tab, "left 1, bottom 3")
+  win(tab, par_on_2)
   tab.click("Reset")
   open_from_album(tab, 1)
   win(tab, "bottom 2")
   tab.click("Next envelope")
-  expect retrace(tab) == "2" and slip_stars(tab) == "★★★"
+  expect retrace(tab) == 2 and slip_stars(tab) == "★★★"
 }
 
 test "a held Y retraces a win as far as its slip, and a held Enter presses Redo once" {
   tab = open_small("envelope=2")
-  win(tab, "left 1, bottom 3")
-  (key, dips, stars) = each(("y", "2", "★★★"), ("enter", "1", ""))
+  win(tab, par_on_2)
+  (key, dips, stars) = each(("y", 2, "★★★"), ("enter", 1, ""))
   tab.reload()
   tab.focus("Redo")
   tab.key_down(key)
   for _ in 0..4 { tab.key_repeat(key) }
   tab.key_up(key)
-  expect tab.address() == "/?envelope=2" and tally_of(tab)[0] == dips and slip_stars(tab) == stars
+  expect tab.address() == "/?envelope=2" and dips_made(tab) == dips and slip_stars(tab) == stars
 }
 
 test "at the bare address, a reload after a win stays on that envelope, and a new visit moves on" {

@@ -1,6 +1,6 @@
 // test/mount_names.py checks the names, since a page test can't tell where text was written.
 import test_tabs { BrowserTab, wait }
-import ../helpers { canvas, is_near, make_dips, on_canvas, open_game }
+import ../helpers { canvas, is_near, make_dips, on_canvas, open_game, rgb_of }
 import ../rules/album
 import ../rules/envelope { Envelope }
 import ../rules/grid { Rect }
@@ -33,7 +33,7 @@ fn sides_of(place: Rect, inset: F64) -> List<List<(F64, F64)>> {
 
 // How many of these points have a stamp's color.
 fn count_marks(tab: BrowserTab, sheet: Rect, points: [(F64, F64)], stamp: Stamp) -> Int {
-  rgb = color_of(stamp.design)[1..].parse_digits(16) else panic("not a color")
+  rgb = rgb_of(stamp.design)
   size = (F64(sheet.width()), F64(sheet.height()))
   (corner, next) = (on_canvas(tab, 0.0, 0.0, size: size), on_canvas(tab, 1.0, 0.0, size: size))
   pixels = next.0 - corner.0

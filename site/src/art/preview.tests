@@ -1,10 +1,9 @@
 import test_tabs { BrowserTab, css, wait }
-import ../helpers { aim, canvas, dip, is_near, on_canvas, open_game }
+import ../helpers { aim, canvas, dip, is_near, on_canvas, open_game, rgb_of }
 import ../rules/album
 import ../rules/grid { Dip, Rect }
 import ../rules/stamp { Stamp }
 import ./digits { read_digit }
-import ./engravings { color_of }
 
 with test_tabs
 
@@ -47,7 +46,7 @@ fn marks_around(tab: BrowserTab, stamp: Stamp, sheet: Rect, aimed: Dip) -> List<
   (top, bottom) = (F64(stamp.place.top) + 0.03, F64(stamp.place.bottom) - 0.03)
   (across, down) = ((left + right) / 2.0, (top + bottom) / 2.0)
   drop = drop_position(sheet, aimed.edge, aimed)
-  rgb = color_of(stamp.design)[1..].parse_digits(16) else panic("not a color")
+  rgb = rgb_of(stamp.design)
   [(left, down), (right, down), (across, top), (across, bottom)]
     .filter(((column, row)) => (column - drop.x).hypot(row - drop.y) > 0.3)
     .map(((column, row)) => {

@@ -1,8 +1,9 @@
 // These read back the parts of the drawing that a player relies on.
 import test_tabs { BrowserTab, css, wait }
-import ../helpers { aim, bare_paper, canvas, color_on_envelope, dip, is_near, on_canvas, open_game }
+import ../helpers {
+  aim, bare_paper, canvas, color_on_envelope, dip, is_near, on_canvas, open_game, rgb_of,
+}
 import ../rules/stamp { Design }
-import ./engravings { color_of }
 
 with test_tabs
 
@@ -77,7 +78,7 @@ fn letter_at(tab: BrowserTab, target: Str, corner: (F64, F64), side: F64) -> Tex
   })
 
   votes = Design.all.map(design => {
-    rgb = color_of(design)[1..].parse_digits(16) else panic("not a color")
+    rgb = rgb_of(design)
     (colors.count(color => is_near(color, rgb)), design.letter)
   })
 

@@ -1,6 +1,7 @@
 import test_tabs { BrowserTab, css, wait }
 import ../helpers {
-  balloon_gold, dip, is_near, make_dips, open_game, route_of, stamps_of, tally_of, title_of,
+  balloon_gold, dip, dips_made, is_near, make_dips, open_game, route_of, stamps_of, tally_of,
+  title_of,
 }
 import ../rules/album
 
@@ -38,7 +39,7 @@ test "choosing another envelope opens it, and choosing the open one keeps its di
   dip(tab, "Bottom", 1)
   tab.click("Album")
   tab.click(css(".pages [aria-current]"))
-  expect tally_of(tab)[0] == "1"
+  expect dips_made(tab) == 1
   tab.click("Album")
   tab.click(css(".pages li:nth-child(21) button"))
   expect title_of(tab) == "Invisible Ink" and tally_of(tab) == ["0", "6", "0"]
@@ -135,7 +136,7 @@ test "a lucky dip can be solved, and leads to another without touching the album
   make_dips(tab, route_of(:post(3)))
   tab.press("escape")
   tab.click("Lucky dip")
-  expect stamps_of(tab) != first and tally_of(tab)[0] == "0"
+  expect stamps_of(tab) != first and dips_made(tab) == 0
   tab.click("Album")
   expect tab.texts(css("#stars")) == ["0 of 72 stars"]
 }

@@ -1,6 +1,7 @@
 import test_tabs { css }
 import ../helpers {
-  aim, canvas, dip, open_game, pull, result_of, stamps_of, status_of, tally_of, title_of,
+  aim, canvas, dip, dips_made, open_game, press_each, pull, result_of, stamps_of, status_of,
+  tally_of, title_of,
 }
 
 with test_tabs
@@ -38,7 +39,7 @@ test "a double click on Dip dips once" {
   tab = open_game(address: "/?envelope=4")
   aim(tab, "Left", 1)
   tab.double_click(css("#dip"))
-  expect tally_of(tab)[0] == "1"
+  expect dips_made(tab) == 1
 }
 
 test "one wetting too many stops the game until it's undone" {
@@ -97,7 +98,7 @@ test "the notice of a damaged link stays until the player aims or uses a control
   dip(tab, "Right", 1)
   tab.visit("/?post=5.")
   for label in ["Mute", "How to play", "Close", canvas()] { tab.click(label) }
-  for key in ["escape", "y", "enter"] { tab.press(key) }
+  press_each(tab, "escape y enter")
   expect title_of(tab) == "Any Side Up" and status_of(tab) == link_notice
   match each("Top", "Undo", "Reset", "Hint", "arrow", "pull") {
     "arrow" => tab.press("up")

@@ -1,5 +1,5 @@
 import test_tabs { BrowserTab, css, wait }
-import ../helpers { canvas, dip, open_game, tally_of, title_of }
+import ../helpers { canvas, dip, open_game, press_each, tally_of, title_of }
 
 with test_tabs
 
@@ -61,7 +61,7 @@ test "a tap that skips the dip doesn't press the button that appears under it" {
 test "the Space that made the winning dip doesn't go on to the next envelope" {
   tab = open_game()
   tab.set_reduced_motion(true)
-  for key in ["up", "up"] { tab.press(key) }
+  press_each(tab, "up up")
   tab.key_down("space")
   wait(500ms)
   tab.key_repeat("space")
@@ -78,7 +78,7 @@ test "each kind of verdict outlasts the key that brought it, and answers to the 
     ("/?envelope=8", "up up"),
   )
   tab = open_game(address: address)
-  for name in keys.words() { tab.press(name) }
+  press_each(tab, keys)
   tab.key_down(key)
   verdict = verdict_of(tab)
   tab.key_repeat(key)

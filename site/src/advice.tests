@@ -1,7 +1,7 @@
 import test_tabs { BrowserTab, css, wait }
 import ./helpers {
-  aim, best_of, dip, dips_made, hint_of, is_helped, open_game, play, result_of, show_me, status_of,
-  tally_of, warning, win,
+  aim, best_of, dip, dips_made, hint_of, is_helped, open_from_album, open_game, play, result_of,
+  show_me, status_of, tally_of, warning, win,
 }
 
 with test_tabs
@@ -102,8 +102,7 @@ test "each thing that clears an answer also cancels one that's coming" {
   has_come = each(false, true)
   tab = open_game(address: "/?envelope=3")
   tab.set_frame_rate(1)
-  tab.click("Album")
-  tab.click(css(".pages li:nth-child(11) button"))
+  open_from_album(tab, 11)
   play(tab, "top 3, bottom 3")
   for key in ["up", "z", "y", "r", "escape", "back"] {
     tab.click("Hint")

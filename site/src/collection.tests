@@ -122,7 +122,7 @@ test "the leaf, the album and today's post show the most stars that one win earn
 }
 
 test "damaged scores count as none, and are set aside when a win starts them again" {
-  tab = open_small("envelope=1")
+  tab = open_small(address: "/?envelope=1")
   win(tab, "bottom 2")
   damaged = `{"fewest_dips":[[1,1],[11,4`
   tab.store(:local, "scores", damaged)

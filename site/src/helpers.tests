@@ -15,6 +15,14 @@ pub fn open_game(address: Str = "/") -> BrowserTab {
   tab
 }
 
+// Painting takes most of a long game's time, so this has few frames and a small window.
+pub fn open_small(address: Str = "/") -> BrowserTab {
+  tab = open_game(address: address)
+  tab.set_frame_rate(1)
+  tab.resize(700, 400)
+  tab
+}
+
 pub fn canvas() -> Text { css("#envelope") }
 
 // The canvas's description of the stamps, without its first sentence.
@@ -108,20 +116,16 @@ pub fn hint_of(tab: BrowserTab) -> Text {
 
 pub const warning = " Show me limits this win to two stars."
 
+pub const opening_words = "Pull a drop in from any edge, and let go to dip."
+
+pub fn offer(dips: Str) -> Text { "{opening_words} Redo retraces your win in {dips}." }
+
 pub fn is_helped(tab: BrowserTab) -> Bool { tab.is_visible(css(".leaf p", text: "Helped")) }
 
 pub fn show_me(tab: BrowserTab) -> Text {
   _ = hint_of(tab)
   tab.click("Show me")
   status_of(tab)
-}
-
-// Painting takes most of a long game's time, so this has few frames and a small window.
-pub fn open_small(link: Str) -> BrowserTab {
-  tab = open_game(address: "/?{link}")
-  tab.set_frame_rate(1)
-  tab.resize(700, 400)
-  tab
 }
 
 pub fn get_help(tab: BrowserTab) {
@@ -136,6 +140,12 @@ pub fn album_total(tab: BrowserTab) -> Text {
   total = tab.texts(css("#stars")).join("")
   tab.click("Close")
   total
+}
+
+// Saves a score of 8 dips on each of the album's first `count` envelopes.
+pub fn store_scores(tab: BrowserTab, count: Int) {
+  scores = List.filled_by(count, i => "[{i + 1},8]").join(",")
+  tab.store(:local, "scores", "\{\"fewest_dips\":[{scores}]}")
 }
 
 pub fn open_from_album(tab: BrowserTab, number: Int) {

@@ -2,8 +2,8 @@ import json
 import random
 import test_tabs { BrowserTab, css, wait }
 import ./helpers {
-  best_of, dip, dips_made, get_help, hint_of, is_helped, open_from_album, open_small, play,
-  press_each, show_me, slip_stars, status_of, warning, win,
+  album_total, best_of, dip, dips_made, get_help, hint_of, is_helped, open_from_album, open_small,
+  play, press_each, show_me, slip_stars, status_of, warning, win,
 }
 import ./rules/examples { dips_of, five_on_11, par_on_11, par_on_7 }
 
@@ -11,7 +11,7 @@ with test_tabs
 
 test "a helped win earns two stars, and an unaided one can then earn the third" {
   set_time_limit(120s)
-  tab = open_small("envelope=11")
+  tab = open_small(address: "/?envelope=11")
   expect show_me(tab).starts_with("Try this: Top edge, 3 deep.")
   tab.press("escape")
   tab.reload()
@@ -21,9 +21,7 @@ test "a helped win earns two stars, and an unaided one can then earn the third" 
   tab.click("Undo")
   win(tab, "top 1")
   expect slip_stars(tab) == "★★☆" and best_of(tab) == "★★☆"
-  tab.click("Album")
-  expect tab.texts(css("#stars")) == ["2 of 72 stars"]
-  tab.click("Close")
+  expect album_total(tab) == "2 of 72 stars"
 
   tab.click("Try it unaided")
   expect dips_made(tab) == 0 and tab.is_disabled("Redo") and not is_helped(tab)
@@ -40,15 +38,15 @@ test "a helped win earns two stars, and an unaided one can then earn the third" 
 }
 
 test "Show me is free on the sixth envelope, but not on the seventh or on the post's sixth" {
-  (link, costs) = each(("envelope=6", false), ("envelope=7", true), ("post=6", true))
-  tab = open_small(link)
+  (address, costs) = each(("/?envelope=6", false), ("/?envelope=7", true), ("/?post=6", true))
+  tab = open_small(address: address)
   expect hint_of(tab).ends_with(warning) == costs and not is_helped(tab)
   tab.click("Show me")
   expect is_helped(tab) == costs and tab.is_enabled(css("#dip"))
 }
 
 test "the mark survives Undo, Reset and damaged dips, and belongs to one envelope" {
-  tab = open_small("envelope=11")
+  tab = open_small(address: "/?envelope=11")
   get_help(tab)
   for key in ["z", "r"] {
     dip(tab, "Top", 3)
@@ -70,7 +68,7 @@ test "the mark survives Undo, Reset and damaged dips, and belongs to one envelop
 test "a return ends the mark only if the envelope was left won" {
   set_time_limit(120s)
   (keys, lasts) = each(("", false), ("z", true), ("r", true), ("z y", false))
-  tab = open_small("envelope=7")
+  tab = open_small(address: "/?envelope=7")
   for way in ["reload", "album"] {
     tab.press("r")
     get_help(tab)
@@ -89,7 +87,7 @@ test "a return ends the mark only if the envelope was left won" {
 }
 
 test "a mark that the browser refuses lasts for the visit, until a win is left" {
-  tab = open_small("envelope=7")
+  tab = open_small(address: "/?envelope=7")
   tab.set_storage_full(true)
   get_help(tab)
   open_from_album(tab, 8)
@@ -103,7 +101,7 @@ test "a mark that the browser refuses lasts for the visit, until a win is left" 
 }
 
 test "a win that's undone keeps its mark, though the storage has filled" {
-  tab = open_small("envelope=7")
+  tab = open_small(address: "/?envelope=7")
   get_help(tab)
   win(tab, par_on_7)
   tab.set_storage_full(true)
@@ -114,7 +112,7 @@ test "a win that's undone keeps its mark, though the storage has filled" {
 
 test "the mark applies in every tab, and ends in every tab" {
   set_time_limit(120s)
-  (first, second) = (open_small("post=20270109"), open_small("post=20270109"))
+  (first, second) = (open_small(address: "/?post=20270109"), open_small(address: "/?post=20270109"))
   dip(first, "Left", 1)
   expect hint_of(first)
     == "You can finish in 5 more dips, 1 over par. Undo 1 dip to get back on par.{warning}"
@@ -130,7 +128,7 @@ test "the mark applies in every tab, and ends in every tab" {
 }
 
 test "a mark that this tab hasn't heard of still limits its win" {
-  tab = open_small("envelope=7")
+  tab = open_small(address: "/?envelope=7")
   play(tab, "left 2, top 2")
   tab.store(:local, "helped/envelope/7", "yes", is_heard: false)
   win(tab, "right 4")
@@ -138,10 +136,10 @@ test "a mark that this tab hasn't heard of still limits its win" {
 }
 
 test "opening a second tab doesn't turn a helped game into an unaided one" {
-  tab = open_small("envelope=7")
+  tab = open_small(address: "/?envelope=7")
   get_help(tab)
   win(tab, par_on_7)
-  expect not is_helped(open_small("envelope=7")) and slip_stars(tab) == "★★☆"
+  expect not is_helped(open_small(address: "/?envelope=7")) and slip_stars(tab) == "★★☆"
   tab.click("Undo")
   if each(false, true) { tab.reload() }
   win(tab, "right 4")
@@ -149,7 +147,7 @@ test "opening a second tab doesn't turn a helped game into an unaided one" {
 }
 
 test "help in another tab doesn't change a win that came before it, and outlasts it" {
-  (winner, other) = (open_small("envelope=7"), open_small("envelope=7"))
+  (winner, other) = (open_small(address: "/?envelope=7"), open_small(address: "/?envelope=7"))
   win(winner, par_on_7)
   get_help(other)
   wait(100ms)
@@ -188,7 +186,7 @@ fn take_step(tab: BrowserTab, step: Step) {
 // The steps come from a seed, since the hundreds of runs that parameters get would take minutes.
 test "a press costs a star just when the status has warned of it" {
   set_time_limit(120s)
-  tab = open_small("envelope=7")
+  tab = open_small(address: "/?envelope=7")
   dips = json.encode(dips_of(par_on_7))
   tab.store(:local, "wins/envelope/7", "\{\"dips\":{dips},\"is_helped\":{each(false, true)}}")
   var rng = random.new(1)

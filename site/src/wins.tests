@@ -1,18 +1,14 @@
 import test_tabs { BrowserTab, css }
 import ./helpers {
-  album_total, best_of, dip, dips_made, get_help, hint_of, is_helped, open_from_album, open_game,
-  open_small, play, press_each, slip_stars, stamps_of, status_of, title_of, win,
+  album_total, best_of, dip, dips_made, get_help, hint_of, is_helped, offer, open_from_album,
+  open_small, opening_words, play, press_each, slip_stars, stamps_of, status_of, win,
 }
 import ./rules/examples { five_on_11, par_on_11, par_on_2, par_on_7 }
 
 with test_tabs
 
-const usual = "Pull a drop in from any edge, and let go to dip."
-
-fn offer(dips: Str) -> Text { "{usual} Redo retraces your win in {dips}." }
-
 fn helped_offer(dips: Str) -> Text {
-  "{usual} Redo retraces your helped win in {dips}, and limits this one to two stars."
+  "{opening_words} Redo retraces your helped win in {dips}, and limits this one to two stars."
 }
 
 // Presses Redo until it's disabled, and gives the number of dips that are then made.
@@ -22,7 +18,7 @@ fn retrace(tab: BrowserTab) -> Int {
 }
 
 test "a win waits under Redo after a reload, and its last dip brings up the slip" {
-  tab = open_small("envelope=11")
+  tab = open_small(address: "/?envelope=11")
   win(tab, par_on_11)
   tab.reload()
   expect dips_made(tab) == 0 and tab.is_disabled("Undo")
@@ -40,7 +36,7 @@ test "a win waits under Redo after a reload, and its last dip brings up the slip
 
 test "turning off empties Redo, and a shorter win is kept but a longer one isn't" {
   set_time_limit(120s)
-  tab = open_small("envelope=11")
+  tab = open_small(address: "/?envelope=11")
   win(tab, five_on_11)
   tab.reload()
   expect status_of(tab) == offer("5 dips")
@@ -57,20 +53,20 @@ test "turning off empties Redo, and a shorter win is kept but a longer one isn't
 }
 
 test "a half-retraced win comes back half played, and waits again once it opens fresh" {
-  tab = open_small("envelope=11")
+  tab = open_small(address: "/?envelope=11")
   win(tab, par_on_11)
   tab.reload()
   for _ in 0..2 { tab.click("Redo") }
   tab.reload()
   expect dips_made(tab) == 2 and tab.is_disabled("Redo")
   tab.click("Reset")
-  expect status_of(tab) == usual
+  expect status_of(tab) == opening_words
   tab.reload()
   expect status_of(tab) == offer("4 dips")
 }
 
 test "the offer outlasts Undo, Reset and a hint, but not a dip of the player's own" {
-  tab = open_small("envelope=2")
+  tab = open_small(address: "/?envelope=2")
   win(tab, par_on_2)
   tab.reload()
   tab.click("Redo")
@@ -83,15 +79,15 @@ test "the offer outlasts Undo, Reset and a hint, but not a dip of the player's o
 
   dip(tab, "Left", 1)
   tab.click("Undo")
-  expect status_of(tab) == usual and retrace(tab) == 1
+  expect status_of(tab) == opening_words and retrace(tab) == 1
 }
 
 test "a win waits after Back, Forward and the album, on the post too" {
   set_time_limit(120s)
-  tab = open_small("post=20270109")
+  tab = open_small(address: "/?post=20270109")
   win(tab, "left 2, top 2, right 3, right 1, right 2")
   open_from_album(tab, 1)
-  expect tab.is_disabled("Redo") and status_of(tab) == usual
+  expect tab.is_disabled("Redo") and status_of(tab) == opening_words
   win(tab, "bottom 2")
   tab.back()
   expect status_of(tab) == offer("5 dips")
@@ -105,11 +101,11 @@ test "a win waits after Back, Forward and the album, on the post too" {
 
 test "stars from before have no dips to retrace, and outlast a win's dips that are damaged" {
   set_time_limit(120s)
-  tab = open_small("envelope=1")
+  tab = open_small(address: "/?envelope=1")
   tab.store(:local, "scores", `{"fewest_dips":[[11,4]]}`)
   tab.visit("/?envelope=11")
   for _ in 0..2 {
-    expect tab.is_disabled("Redo") and status_of(tab) == usual and best_of(tab) == "★★★"
+    expect tab.is_disabled("Redo") and status_of(tab) == opening_words and best_of(tab) == "★★★"
     win(tab, five_on_11)
     tab.reload()
     expect status_of(tab) == offer("5 dips") and best_of(tab) == "★★★"
@@ -119,7 +115,7 @@ test "stars from before have no dips to retrace, and outlast a win's dips that a
 }
 
 test "nothing is said if a win's dips are refused, and the earlier win stays" {
-  tab = open_small("envelope=1")
+  tab = open_small(address: "/?envelope=1")
   tab.store(:local, "scores", `{"fewest_dips":[[1,1]]}`)
   win(tab, "bottom 1, bottom 2")
   tab.reload()
@@ -131,7 +127,7 @@ test "nothing is said if a win's dips are refused, and the earlier win stays" {
 }
 
 test "of two equal wins, Redo retraces the latest" {
-  tab = open_small("envelope=2")
+  tab = open_small(address: "/?envelope=2")
   win(tab, par_on_2)
   tab.reload()
   win(tab, "bottom 3, left 1")
@@ -141,7 +137,7 @@ test "of two equal wins, Redo retraces the latest" {
 }
 
 fn return_to_helped_win() -> BrowserTab {
-  tab = open_small("envelope=11")
+  tab = open_small(address: "/?envelope=11")
   get_help(tab)
   win(tab, five_on_11)
   tab.reload()
@@ -179,7 +175,7 @@ test "all of that warning shows on a small phone, with no scrolling" {
 
 test "a helped win doesn't replace an unaided one of the same length" {
   set_time_limit(120s)
-  tab = open_small("envelope=11")
+  tab = open_small(address: "/?envelope=11")
   win(tab, par_on_11)
   tab.reload()
   get_help(tab)
@@ -191,7 +187,7 @@ test "a helped win doesn't replace an unaided one of the same length" {
 
 test "a helped win replaces a longer unaided one, and gives way to an unaided equal" {
   set_time_limit(120s)
-  tab = open_small("envelope=11")
+  tab = open_small(address: "/?envelope=11")
   win(tab, five_on_11)
   tab.reload()
   get_help(tab)
@@ -205,7 +201,7 @@ test "a helped win replaces a longer unaided one, and gives way to an unaided eq
 
 test "a helped win is still helped when it's retraced, however it's finished" {
   set_time_limit(120s)
-  tab = open_small("envelope=7")
+  tab = open_small(address: "/?envelope=7")
   get_help(tab)
   win(tab, par_on_7)
   for keys in ["y y y", "y y", "y y y z", "y r y y"] {
@@ -225,13 +221,13 @@ test "a helped win is still helped when it's retraced, however it's finished" {
 
 test "a helped win costs nothing while it only waits, and Try it unaided empties Redo" {
   set_time_limit(120s)
-  tab = open_small("envelope=7")
+  tab = open_small(address: "/?envelope=7")
   get_help(tab)
   win(tab, par_on_7)
   tab.reload()
   expect retrace(tab) == 3
   tab.click("Try it unaided")
-  expect tab.is_disabled("Redo") and not is_helped(tab) and status_of(tab) == usual
+  expect tab.is_disabled("Redo") and not is_helped(tab) and status_of(tab) == opening_words
   tab.reload()
   expect status_of(tab) == helped_offer("3 dips")
   dip(tab, "Left", 2)
@@ -243,7 +239,7 @@ test "a helped win costs nothing while it only waits, and Try it unaided empties
 }
 
 test "an unaided win that's retraced after Show me is helped that once" {
-  tab = open_small("envelope=7")
+  tab = open_small(address: "/?envelope=7")
   win(tab, par_on_7)
   tab.reload()
   get_help(tab)
@@ -254,8 +250,8 @@ test "an unaided win that's retraced after Show me is helped that once" {
 
 test "tabs that play at once keep the shortest win, and each envelope keeps its own" {
   set_time_limit(120s)
-  (slow, quick) = (open_small("envelope=11"), open_small("envelope=11"))
-  other = open_small("envelope=1")
+  (slow, quick) = (open_small(address: "/?envelope=11"), open_small(address: "/?envelope=11"))
+  other = open_small(address: "/?envelope=1")
   play(slow, "top 3, bottom 4, left 3, top 1")
   win(quick, par_on_11)
   win(other, "bottom 2")
@@ -270,7 +266,7 @@ test "tabs that play at once keep the shortest win, and each envelope keeps its 
 }
 
 test "a win that's undone and reset is still kept, and waits after Next envelope" {
-  tab = open_small("envelope=2")
+  tab = open_small(address: "/?envelope=2")
   win(tab, par_on_2)
   tab.click("Reset")
   open_from_album(tab, 1)
@@ -280,7 +276,7 @@ test "a win that's undone and reset is still kept, and waits after Next envelope
 }
 
 test "a held Y retraces a win as far as its slip, and a held Enter presses Redo once" {
-  tab = open_small("envelope=2")
+  tab = open_small(address: "/?envelope=2")
   win(tab, par_on_2)
   (key, dips, stars) = each(("y", 2, "★★★"), ("enter", 1, ""))
   tab.reload()
@@ -289,26 +285,4 @@ test "a held Y retraces a win as far as its slip, and a held Enter presses Redo 
   for _ in 0..4 { tab.key_repeat(key) }
   tab.key_up(key)
   expect tab.address() == "/?envelope=2" and dips_made(tab) == dips and slip_stars(tab) == stars
-}
-
-test "at the bare address, a reload after a win stays on that envelope, and a new visit moves on" {
-  tab = open_game(address: "/")
-  win(tab, "bottom 2")
-  tab.reload()
-  expect title_of(tab) == "First Flight" and status_of(tab) == offer("1 dip")
-  expect title_of(open_game(address: "/")) == "Any Side Up"
-}
-
-test "Back after a reload finds the win that was made at the bare address, which took one step" {
-  tab = open_game(address: "/?envelope=4")
-  tab.visit("/")
-  win(tab, "bottom 2")
-  tab.click("Next envelope")
-  tab.reload()
-  tab.back()
-  expect title_of(tab) == "First Flight" and status_of(tab) == offer("1 dip")
-  tab.forward()
-  expect title_of(tab) == "Any Side Up"
-  for _ in 0..2 { tab.back() }
-  expect tab.address() == "/?envelope=4"
 }

@@ -1,7 +1,7 @@
 import test_tabs { BrowserTab, css, wait }
 import ../helpers {
-  balloon_gold, dip, dips_made, is_near, make_dips, open_game, route_of, stamps_of, tally_of,
-  title_of,
+  balloon_gold, dip, dips_made, is_near, make_dips, open_from_album, open_game, route_of, stamps_of,
+  store_scores, tally_of, title_of,
 }
 import ../rules/album
 
@@ -40,8 +40,7 @@ test "choosing another envelope opens it, and choosing the open one keeps its di
   tab.click("Album")
   tab.click(css(".pages [aria-current]"))
   expect dips_made(tab) == 1
-  tab.click("Album")
-  tab.click(css(".pages li:nth-child(21) button"))
+  open_from_album(tab, 21)
   expect title_of(tab) == "Invisible Ink" and tally_of(tab) == ["0", "6", "0"]
 }
 
@@ -58,8 +57,7 @@ test "from 1280 by 800 up, all of the album shows without scrolling, with stars 
   finished = each(0, 24)
   tab = open_game()
   tab.set_frame_rate(1)
-  scores = List.filled_by(finished, i => "[{i + 1},8]").join(",")
-  tab.store(:local, "scores", "\{\"fewest_dips\":[{scores}]}")
+  store_scores(tab, finished)
   tab.click("Album")
   expect tab.count(css(".pages button")) == 24 and tab.count(css(".pages .stars")) == finished
   for (width, height) in [(1280, 800), (1280, 860), (1280, 1024), (1440, 900), (2560, 800)] {

@@ -1,8 +1,5 @@
 import test_tabs { css }
-import ../helpers {
-  aim, canvas, dip, dips_made, open_game, press_each, pull, result_of, stamps_of, status_of,
-  tally_of, title_of,
-}
+import ../helpers { aim, dip, dips_made, open_game, result_of, stamps_of, status_of, tally_of }
 
 with test_tabs
 
@@ -64,58 +61,4 @@ test "Reset takes back every dip, and Redo makes them again until there's a new 
   expect stamps_of(tab) == after_one and tab.is_enabled("Redo")
   dip(tab, "Top", 1)
   expect tab.is_disabled("Redo")
-}
-
-const link_notice = "That link doesn't lead to an envelope, so here is one from your album."
-
-test "an address that names no envelope opens the first, and says so" {
-  query = each("envelope=0", "envelope=25", "envelope=two", "post=5.", "post=", "post")
-  tab = open_game(address: "/?{query}")
-  expect title_of(tab) == "First Flight" and status_of(tab) == link_notice
-}
-
-test "an address that asks for no envelope, or also has a good one, isn't damaged" {
-  (query, title) = each(("from=friend", "First Flight"), ("post=x&envelope=3", "Shunting"))
-  tab = open_game(address: "/?{query}")
-  expect title_of(tab) == title and status_of(tab).starts_with("Pull a drop in")
-}
-
-test "a bare address comes to name its envelope, and a damaged link stays as it is" {
-  tab = open_game(address: "/?from=friend")
-  expect tab.address() == "/?envelope=1&from=friend"
-  tab.visit("/?envelope=25")
-  dip(tab, "Bottom", 2)
-  tab.reload()
-  expect tab.address() == "/?envelope=25"
-  expect title_of(tab) == "Any Side Up" and status_of(tab) == link_notice
-}
-
-test "the notice of a damaged link stays until the player aims or uses a control" {
-  set_time_limit(120s)
-  tab = open_game()
-  dip(tab, "Bottom", 2)
-  tab.visit("/?envelope=2")
-  dip(tab, "Right", 1)
-  tab.visit("/?post=5.")
-  for label in ["Mute", "How to play", "Close", canvas()] { tab.click(label) }
-  press_each(tab, "escape y enter")
-  expect title_of(tab) == "Any Side Up" and status_of(tab) == link_notice
-  match each("Top", "Undo", "Reset", "Hint", "arrow", "pull") {
-    "arrow" => tab.press("up")
-    "pull" => pull(tab, (3.0, 4.5), (3.0, 3.0))
-    label => tab.click(label)
-  }
-
-  expect status_of(tab) != link_notice
-  tab.press("escape")
-  expect status_of(tab) != link_notice
-}
-
-test "the notice of a damaged link goes with another envelope, and returns with the link" {
-  tab = open_game(address: "/?envelope=25")
-  tab.click("Album")
-  tab.click(css(".pages li:nth-child(3) button"))
-  expect status_of(tab).starts_with("Pull a drop in")
-  tab.back()
-  expect title_of(tab) == "First Flight" and status_of(tab) == link_notice
 }

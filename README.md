@@ -147,7 +147,7 @@ The proofs stop there. None says what the page draws, or which dip a gesture mak
 - That the game in play is the pictured one, that its aim is allowed, that Undo can get back to the start, that Redo leads to the whole of a waiting win, and that a hint's answer is about the position on show. Those are checked after every event of every page test.
 - The drawing. Tests read pixels back as the digit on a stamp, at rest and in the water, as the depth on the drop, as the landings on five routes, as the dashes of every mount in the album, and as the whole layout of one envelope and its picture. They also check that the animation never overlaps two stamps, and sinks just the squares that the rules wet. The digits' shapes follow Liberation Serif, so those tests may fail with another font.
 - The page: the mouse, touches of one to three fingers, keys, held keys, interrupted gestures, windows from 320 by 256 up, all of the album in sight from 1280 by 800 up, and a game through the whole album.
-- That each canvas is painted again if the browser wipes it, that a dip's tones reach the speakers until Undo or Mute, even after the audio was suspended or closed, that each mount's name is whole along the hints' route through every envelope in the album, that an envelope comes back still and silent, that a finger still dips after a lift that went unreported, that the costliest hints come within two seconds while the page keeps moving, and that hints come in that time on nine kinds of bad network. The scripts in test/ check those, since a page test can't.
+- That each canvas is painted again if the browser wipes it, that a dip's tones reach the speakers until Undo or Mute, even after the audio was suspended or closed, that each mount's name is whole along the hints' route through every envelope in the album, that an envelope comes back still and silent, that a finger still dips after a lift that went unreported, that the costliest hints come within two seconds while the page keeps moving, and that hints come in that time on ten kinds of bad network. The scripts in test/ check those, since a page test can't.
 
 Dips are also compared with a separate model, on the album's envelopes and on generated ones of any shape from 3 to 8 squares a side. Hints are compared with a plain search, on the album's first 15 envelopes and on some from the post. No test checks what the tones sound like.
 

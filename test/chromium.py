@@ -2,6 +2,12 @@
 import contextlib, fcntl, functools, http.server, json, os, shutil, subprocess, sys, tempfile
 import threading, time
 
+# What the page shows, as scripts for `Tab.run` and `Tab.wait_until`.
+STATUS = "document.querySelector('#status').textContent"
+DIPS = "document.querySelector('.tally dd').textContent"
+HINT_LABEL = "document.querySelector('#hint').textContent"
+HAS_VERDICT = "!!document.querySelector('.verdict')"
+
 
 class Handler(http.server.SimpleHTTPRequestHandler):
     def do_GET(self):
@@ -55,6 +61,19 @@ class Tab:
             assert time.monotonic() < deadline, complaint
             time.sleep(0.1)
 
+    def run_before_each_page(self, script):
+        self.call("Page.addScriptToEvaluateOnNewDocument", source=script)
+
+    def reduce_motion(self):
+        still = [{"name": "prefers-reduced-motion", "value": "reduce"}]
+        self.call("Emulation.setEmulatedMedia", features=still)
+
+    def keep_dips(self, number, dips):
+        """Saves dips such as ["left 2", "top 1"], as if that envelope had been left half played."""
+        kept = [{"edge": edge, "depth": int(depth)} for edge, depth in map(str.split, dips)]
+        text = json.dumps({"dips": kept})
+        self.run(f"localStorage['dips/envelope/{number}'] = {json.dumps(text)}")
+
     def visit(self, address):
         self.call("Page.navigate", url=self.origin + address)
         self.wait_until("document.querySelector('#envelope')?.width > 300", "the page didn't start")
@@ -67,9 +86,31 @@ class Tab:
         self.run(f"""[...document.querySelectorAll("button")]
           .find(button => (button.ariaLabel ?? button.textContent) == {json.dumps(label)}).click()""")
 
+    def click_each(self, *labels):
+        """Lets the page draw after each click, which `click` doesn't."""
+        for label in labels:
+            self.click(label)
+            self.let_frames_pass()
+
     def ask_for_hint(self):
         self.click("Hint")
-        self.wait_until("document.querySelector('#hint').textContent != 'Hint'", "no answer came")
+        self.wait_until(f"{HINT_LABEL} != 'Hint'", "no answer came")
+
+    def expect_hint(self, answer):
+        """The answer has to come within two seconds. Returns the frames drawn while thinking."""
+        wait, frames = self.run(f"""(async () => {{
+          const started = performance.now();
+          let frames = 0;
+          document.querySelector("#hint").click();
+          while ({HINT_LABEL} == "Hint" && performance.now() - started < 5000) {{
+            await new Promise(requestAnimationFrame);
+            if ({STATUS} == "Thinking…") frames += 1;
+          }}
+          return [performance.now() - started, frames];
+        }})()""")
+        status = self.run(STATUS)
+        assert wait < 2000 and status.startswith(answer), f"after {wait:.0f} ms: {status}"
+        return frames
 
     def let_frames_pass(self):
         for _ in range(3):

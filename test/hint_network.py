@@ -1,28 +1,10 @@
 #!/usr/bin/env -S python3 -B
 """Once the page has loaded, a hint comes within two seconds, whatever the network does."""
 import threading, time
-from chromium import Handler, Tab, open_tab
+from chromium import HINT_LABEL, STATUS, Handler, Tab, open_tab
 
-STATUS = "document.querySelector('#status').textContent"
-LABEL = "document.querySelector('#hint').textContent"
 USUAL = "Pull a drop in from any edge, and let go to dip."
 ON_PAR = "You're on par, with 7 dips to go."
-
-# This gives the wait in milliseconds.
-TIME_HINT = f"""(async () => {{
-  const started = performance.now();
-  document.querySelector("#hint").click();
-  while ({LABEL} == "Hint" && performance.now() - started < 5000) {{
-    await new Promise(requestAnimationFrame);
-  }}
-  return performance.now() - started;
-}})()"""
-
-
-def expect_hint(tab, answer):
-    wait = tab.run(TIME_HINT)
-    assert wait < 2000, f"after {wait:.0f} ms, the status is {tab.run(STATUS)}"
-    assert tab.run(STATUS).startswith(answer), tab.run(STATUS)
 
 
 def press_escape(tab):
@@ -57,6 +39,10 @@ def gone(request):
     pass
 
 
+def not_found(request):
+    request.send_error(404)
+
+
 def sign_in_page(request):
     request.wfile.write(b"HTTP/1.0 200 OK\r\nContent-Type: text/html\r\n\r\n<h1>Sign in</h1>")
 
@@ -69,8 +55,8 @@ def failing_then_hanging(request):
     request.server.network = hanging
 
 
-NETWORKS = [hanging, stalling_halfway, gone, sign_in_page, failing_late, failing_then_hanging]
-NETWORKS += [slow(seconds) for seconds in (0.25, 1, 1.9)]
+NETWORKS = [hanging, stalling_halfway, gone, not_found, sign_in_page, failing_late]
+NETWORKS += [failing_then_hanging] + [slow(seconds) for seconds in (0.25, 1, 1.9)]
 
 
 # Aiming cancels the search while it's under way, which ends its worker.
@@ -88,17 +74,15 @@ with open_tab() as tab:
     tab.call("Emulation.setDeviceMetricsOverride", **size)
     tab.visit("/?envelope=24")
     tab.set_network(hanging)
-    expect_hint(tab, ON_PAR)
+    tab.expect_hint(ON_PAR)
     press_escape(tab)
-    for label in ["Left", "Left", "Dip 2 deep"]:
-        tab.click(label)
-        tab.let_frames_pass()
-    expect_hint(tab, "You can finish in 7 more dips, 1 over par.")
+    tab.click_each("Left", "Left", "Dip 2 deep")
+    tab.expect_hint("You can finish in 7 more dips, 1 over par.")
     tab.click("Undo")
     restored.set()
     for _ in range(10):
         time.sleep(0.2)
-        assert tab.run(STATUS) == USUAL and tab.run(LABEL) == "Hint", tab.run(STATUS)
+        assert tab.run(STATUS) == USUAL and tab.run(HINT_LABEL) == "Hint", tab.run(STATUS)
 
     # The network goes bad before any hint, after one, or after one that was canceled.
     for number, network in enumerate(NETWORKS):
@@ -111,21 +95,21 @@ with open_tab() as tab:
                 press_escape(tab)
             restored.clear()
             tab.set_network(network)
-            expect_hint(tab, ON_PAR)
+            tab.expect_hint(ON_PAR)
             shown = tab.run(STATUS)
             restored.set()
             time.sleep(0.3)
-            assert tab.run(STATUS) == shown and tab.run(LABEL) == "Show me", tab.run(STATUS)
+            assert tab.run(STATUS) == shown and tab.run(HINT_LABEL) == "Show me", tab.run(STATUS)
 
     # A script that's too late for one hint is still taken, so the next needn't stand still.
     tab.set_network(Handler.serve)
     tab.visit("/?envelope=24")
     restored.clear()
     tab.set_network(slow(1))
-    expect_hint(tab, ON_PAR)
+    tab.expect_hint(ON_PAR)
     press_escape(tab)
     time.sleep(2)
     paths = []
     tab.set_network(lambda request: paths.append(request.path))
-    expect_hint(tab, ON_PAR)
+    tab.expect_hint(ON_PAR)
     assert not any(path.endswith(".js") for path in paths), "the late script was thrown away"

@@ -1,8 +1,6 @@
 #!/usr/bin/env -S python3 -B
 """A finger can still dip after a pinch whose end the page never heard of."""
-from chromium import open_tab
-
-DIPS = "document.querySelector('.tally dd').textContent"
+from chromium import DIPS, open_tab
 
 
 def swipe(tab, *fingers):

@@ -1,7 +1,7 @@
 #!/usr/bin/env -S python3 -B
 """A mount's name is whole, on a part that no stamp covers, unless there's no such part."""
 import re
-from chromium import open_tab
+from chromium import HAS_VERDICT, open_tab
 
 # This notes the box of each text in the last frame, in squares from the envelope's top left corner.
 # The canvas is 3.5 squares taller than the envelope, which starts 0.85 of a square down.
@@ -53,17 +53,15 @@ def check_names(tab, where):
 
 
 with open_tab() as tab:
-    tab.call("Page.addScriptToEvaluateOnNewDocument", source=WATCH_TEXT)
-    still = [{"name": "prefers-reduced-motion", "value": "reduce"}]
-    tab.call("Emulation.setEmulatedMedia", features=still)
+    tab.run_before_each_page(WATCH_TEXT)
+    tab.reduce_motion()
 
     # The hints lead to each envelope's picture.
     for link in [f"envelope={number}" for number in range(1, 25)] + ["post=3", "post=5"]:
         tab.visit(f"/?{link}")
         check_names(tab, link)
-        while not tab.run("!!document.querySelector('.verdict')"):
+        while not tab.run(HAS_VERDICT):
             tab.ask_for_hint()
-            tab.click("Show me")
-            tab.let_frames_pass()
+            tab.click_each("Show me")
             tab.run("document.querySelector('#dip').click()")
             check_names(tab, f"{link}, on its route")

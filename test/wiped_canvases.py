@@ -4,14 +4,11 @@ from chromium import open_tab
 
 with open_tab() as tab:
     # With less motion the water is still, so every frame is the same.
-    still = [{"name": "prefers-reduced-motion", "value": "reduce"}]
-    tab.call("Emulation.setEmulatedMedia", features=still)
+    tab.reduce_motion()
 
     # Winning gives the album one thumbnail with stamps, among those without.
     tab.visit("/?envelope=1")
-    for label in ["Bottom", "Bottom", "Dip 2 deep", "Next envelope", "Album"]:
-        tab.click(label)
-        tab.let_frames_pass()
+    tab.click_each("Bottom", "Bottom", "Dip 2 deep", "Next envelope", "Album")
     tab.run("""
       var canvases = [...document.querySelectorAll("canvas")];
       var before = canvases.map(canvas => canvas.toDataURL());

@@ -1,8 +1,8 @@
 import random
 import test_tabs
 import ./helpers {
-  canvas, dip, offer, open_from_album, open_game, open_small, press_each, pull, status_of,
-  store_scores, title_of, win,
+  canvas, dip, offer, open_from_album, open_game, open_small, opening_words, press_each, pull,
+  status_of, store_scores, title_of, win,
 }
 import ./rules/album
 
@@ -20,6 +20,18 @@ test "an address that asks for no envelope, or also has a good one, isn't damage
   (query, title) = each(("from=friend", "First Flight"), ("post=x&envelope=3", "Shunting"))
   tab = open_game(address: "/?{query}")
   expect title_of(tab) == title and status_of(tab).starts_with("Pull a drop in")
+}
+
+test "a link that names a post and an album's envelope opens the post" {
+  tab = open_game(address: "/?envelope=3&post=20270109")
+  expect title_of(tab) == "For Old Tom Puddle" and status_of(tab) == opening_words
+}
+
+test "once the whole album is finished, a bare address opens the first envelope" {
+  tab = open_game(address: "/?envelope=2")
+  store_scores(tab, 24)
+  tab.visit("/")
+  expect title_of(tab) == "First Flight" and tab.address() == "/?envelope=1"
 }
 
 test "a bare address comes to name its envelope, and a damaged link stays as it is" {

@@ -196,3 +196,14 @@ test "a press costs a star just when the status has warned of it" {
     take_step(tab, :redo)
   }
 }
+
+test "a helped win that was saved earlier keeps its stars, and its mark ends on a return" {
+  tab = open_small(address: "/?envelope=1")
+  tab.store(:local, "helped_scores", `{"fewest_dips":[[7,3]]}`)
+  tab.store(:local, "muted", "true")
+  keys = ["helped/envelope/7", "helped/envelope/7/won"]
+  for key in keys { tab.store(:local, key, "yes") }
+  tab.visit("/?envelope=7")
+  expect best_of(tab) == "★★☆" and not is_helped(tab) and tab.is_enabled("Unmute")
+  expect keys.all(key => tab.stored(:local, key) is none)
+}

@@ -1,8 +1,8 @@
 import random
 import test_tabs { BrowserTab, css, open_blank_tab }
 import ./helpers {
-  bare_paper, canvas, color_on_envelope, dips_made, is_near, on_canvas, open_game, point_at,
-  result_of, status_of,
+  bare_paper, canvas, color_on_envelope, dips_made, is_near, on_canvas, open_from_album, open_game,
+  point_at, result_of, status_of, title_of,
 }
 
 with test_tabs
@@ -80,7 +80,12 @@ fn open_phone() -> BrowserTab {
   tab
 }
 
-// These two take a point of envelope 11.
+// These three take a point of envelope 11.
+fn move_mouse(tab: BrowserTab, column: F64, row: F64) {
+  (x, y) = on_canvas(tab, column, row, size: (7.0, 5.0))
+  tab.point_at(canvas(), x, y)
+}
+
 fn touch(tab: BrowserTab, finger: Int, column: F64, row: F64) {
   (x, y) = on_canvas(tab, column, row, size: (7.0, 5.0))
   tab.finger_down(canvas(), x, y, finger: finger)
@@ -89,6 +94,32 @@ fn touch(tab: BrowserTab, finger: Int, column: F64, row: F64) {
 fn slide(tab: BrowserTab, finger: Int, column: F64, row: F64) {
   (x, y) = on_canvas(tab, column, row, size: (7.0, 5.0))
   tab.finger_move(canvas(), x, y, finger: finger)
+}
+
+// Pulls the top drop 3 deep, and after the interruption moves on to 4 deep and lets go.
+fn interrupt_pull(tab: BrowserTab, interrupt: fn()) {
+  move_mouse(tab, 3.5, -0.5)
+  tab.pointer_down()
+  move_mouse(tab, 3.5, 3.0)
+  expect status_of(tab).starts_with("Top edge, 3 deep.")
+  interrupt()
+  move_mouse(tab, 3.5, 4.0)
+  tab.pointer_up()
+}
+
+test "Enter in the middle of a pull makes its dip, and the rest of the pull does nothing" {
+  tab = open_game(address: "/?envelope=11")
+  interrupt_pull(tab, () => tab.press("enter"))
+  expect dips_made(tab) == 1 and tab.is_disabled("Dip")
+}
+
+test "Back in the middle of a pull dips neither envelope" {
+  tab = open_game(address: "/?envelope=12")
+  open_from_album(tab, 11)
+  interrupt_pull(tab, () => tab.back())
+  expect title_of(tab) == "Harbour Dues" and dips_made(tab) == 0 and tab.is_disabled("Dip")
+  tab.forward()
+  expect title_of(tab) == "Long Voyage" and dips_made(tab) == 0
 }
 
 test "a pinch makes no dip, whichever finger lifts first" {

@@ -162,6 +162,14 @@ test "a player who's warned, and leaves Redo alone, can earn three stars" {
   expect status_of(tab) == offer("4 dips")
 }
 
+test "a forecast hides that warning, and Redo still costs the star" {
+  tab = return_to_helped_win()
+  tab.click("Left")
+  expect status_of(tab) == "Left edge, 1 deep. No stamp will get wet." and not is_helped(tab)
+  tab.click("Redo")
+  expect dips_made(tab) == 1 and tab.is_disabled("Dip") and is_helped(tab)
+}
+
 test "all of that warning shows on a small phone, with no scrolling" {
   tab = return_to_helped_win()
   tab.resize(320, 568)

@@ -1,5 +1,7 @@
 import test_tabs { BrowserTab, css, wait }
-import ../helpers { canvas, dip, open_game, press_each, tally_of, title_of }
+import ../helpers {
+  canvas, dip, open_game, open_small, press_each, slip_stars, tally_of, title_of, win,
+}
 
 with test_tabs
 
@@ -86,4 +88,10 @@ test "each kind of verdict outlasts the key that brought it, and answers to the 
   expect verdict.size == 2 and tab.texts(css(".postmark span, .summary")) == verdict
   tab.press(key)
   expect tab.count(css(".verdict")) == 0
+}
+
+test "the album's last envelope leads on to a lucky dip alone" {
+  tab = open_small(address: "/?envelope=24")
+  win(tab, "top 3, left 2, right 2, right 5, top 1, bottom 1, bottom 2")
+  expect slip_stars(tab) == "★★★" and tab.texts(css(".verdict button")) == ["Lucky dip"]
 }

@@ -1,11 +1,10 @@
 // The game that's being played.
-import locale
-import router
 import storage
 import extra/undo { History }
 import ./advice
 import ./bookmarks
 import ./collection
+import ./links
 import ./marks
 import ./playback
 import ./rules/attempt { Attempt }
@@ -17,17 +16,7 @@ import ./sound
 import ./stage/plunge { Plunge }
 import ./wins
 
-// This is fixed when the page opens, so that finishing an envelope doesn't whisk it away.
-var default_source = collection.first_unfinished()
-live wanted = read_address() else @default_source
-
-live is_address_bare = ["post", "envelope"].all(name => router.query(name) is none)
-live is_link_damaged = read_address() is none and not @is_address_bare
-
-// Whether the status is still saying that the link led nowhere.
-pub var has_link_notice = @is_link_damaged
-
-pub var source = @wanted
+pub var source = links.wanted
 pub var letter = @source.letter()
 pub var attempt = bookmarks.reopen(@source, @letter.puzzle)
 
@@ -106,7 +95,7 @@ fn note_change() {
   }
 
   @changes = if bookmarks.keep(@source, @attempt) { :kept } else { :refused }
-  @has_link_notice = false
+  move_on()
 }
 
 fn read_mark() { @is_marked = marks.mark_of(@source) != :unmarked }
@@ -129,65 +118,44 @@ task take_up_first_mark { take_up_mark() }
 task drop_shown_aim {
   run while @is_aim_shown and @would_mark
 
-  aim_at(none)
-}
-
-fn read_address() -> Source? {
-  if router.query("post")?.to_int() is some(seed) { return :post(seed) }
-  Source.numbered(try router.query("envelope")?.to_int())
-}
-
-// Everyone gets the same envelope on the same date.
-pub fn todays_post() -> Source {
-  today = locale.local_date(Clock.now()) else return lucky_dip()
-  :post(Int(today.year) * 10_000 + Int(today.month) * 100 + Int(today.day))
-}
-
-pub fn lucky_dip() -> Source { :post(Random.below(1_000_000)) }
-
-fn link_to(target: Source) -> Href {
-  match target {
-    :album(number) => "?envelope={number}"
-    :post(seed) => "?post={seed}"
-  }
-}
-
-pub fn go_to(next: Source) { router.push(link_to(next)) }
-
-// What a bare address opens changes with the scores, so a reload or Back couldn't return by it.
-task name_envelope {
-  run while @is_address_bare
-
-  router.replace(router.with_current_query(link_to(@default_source)))
+  cancel()
 }
 
 task follow_address {
-  restart on @wanted
+  restart on links.wanted
 
-  if @wanted == @source { return }
-  @source = @wanted
+  if links.wanted == @source { return }
+  @source = links.wanted
   @letter = @source.letter()
   @attempt = bookmarks.reopen(@source, @letter.puzzle)
   @waiting_win = win_to_retrace(@source, @attempt)
   @history = opening_history(@attempt, @waiting_win)
   @changes = :untouched
   take_up_mark()
-  aim_at(none)
+  cancel()
 }
 
-task follow_link {
-  restart on @is_link_damaged
-
-  @has_link_notice = @is_link_damaged
-}
-
-// Everything that the player does comes through here, and none of it waits for an animation.
-pub fn aim_at(dip: Dip?) {
+// Ends the showing, the hint and the aim. Every press does this, so none waits for an animation.
+pub fn cancel() {
   playback.cut_short()
   advice.dismiss()
+  @aim = none
   @is_aim_shown = false
-  @aim = if dip is some(chosen) and @attempt.allows(chosen) { chosen } else { none }
-  if @aim is not none { @has_link_notice = false }
+}
+
+// The player has aimed, asked for a hint or changed the attempt. Only that ends a link's notice.
+fn move_on() {
+  cancel()
+  links.dismiss_notice()
+}
+
+pub fn aim_at(dip: Dip?) {
+  if dip is some(chosen) and @attempt.allows(chosen) {
+    move_on()
+    @aim = chosen
+  } else {
+    cancel()
+  }
 }
 
 // Each call goes one square deeper, until one at the far side cancels the aim.
@@ -203,7 +171,6 @@ pub fn dip() {
   @waiting_win = none
   @attempt.dip(aimed)
   note_change()
-  aim_at(none)
   playback.show(plunge)
   sound.accompany(plunge, @attempt.outcome(), not playback.prefers_stillness())
   if @attempt.outcome() == :matched {
@@ -223,8 +190,7 @@ pub fn press_hint() {
 }
 
 fn ask_for_hint() {
-  aim_at(none)
-  @has_link_notice = false
+  move_on()
   read_mark()
   if @attempt.outcome() != :matched { advice.ask(@attempt) }
 }
@@ -236,18 +202,15 @@ fn show(dip: Dip) {
 }
 
 pub fn undo() {
-  if @history.undo(edit @attempt) { note_change() }
-  aim_at(none)
+  if @history.undo(edit @attempt) { note_change() } else { cancel() }
 }
 
 pub fn redo() {
-  if @history.redo(edit @attempt) {
-    // A helped win's dips are help too, or a reload and Redo would give that win three stars.
-    if @waiting_win is some(win) and win.is_helped { @has_had_help = true }
-    note_change()
-  }
+  if not @history.redo(edit @attempt) { return cancel() }
 
-  aim_at(none)
+  // A helped win's dips are help too, or a reload and Redo would give that win three stars.
+  if @waiting_win is some(win) and win.is_helped { @has_had_help = true }
+  note_change()
 }
 
 pub fn start_over() { take_back(@attempt.dip_count()) }
@@ -255,8 +218,7 @@ pub fn start_over() { take_back(@attempt.dip_count()) }
 // This undoes the dips one by one, so Redo can bring them back.
 fn take_back(count: Int) {
   for _ in 0..count { @history.undo(edit @attempt) }
-  if count > 0 { note_change() }
-  aim_at(none)
+  if count > 0 { note_change() } else { cancel() }
 }
 
 // This is for an envelope that has been won.
@@ -267,5 +229,4 @@ pub fn try_unaided() {
   @has_had_help = false
   set_mark(:unmarked)
   note_change()
-  aim_at(none)
 }

@@ -28,7 +28,7 @@ pub fn press(event: KeyEvent) {
   pointer.forget_pull()
   match chosen {
     :pull_from(edge) => pull_from(edge)
-    :cancel => game.aim_at(none)
+    :cancel => game.cancel()
     :undo => game.undo()
     :redo => game.redo()
     :reset => game.start_over()

@@ -51,7 +51,7 @@ pub fn release(event: PointerEvent) {
   } else if ended.edge is some(edge) {
     game.aim_deeper(edge)
   } else {
-    game.aim_at(none)
+    game.cancel()
   }
 }
 
@@ -62,7 +62,7 @@ pub fn cancel(event: PointerEvent) {
 
 fn end_pull() {
   forget_pull()
-  game.aim_at(none)
+  game.cancel()
 }
 
 fn is_first_on_screen(event: PointerEvent) -> Bool {

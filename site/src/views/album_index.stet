@@ -3,6 +3,7 @@ import icons { Icon }
 import widgets/dialog
 import ../collection
 import ../game
+import ../links
 import ../rules/album
 import ../rules/source { Number, Source }
 import ./picture { Picture }
@@ -10,7 +11,7 @@ import ./stars { Stars }
 
 pub view AlbumIndex(on.close) {
   fn choose(source: Source) {
-    game.go_to(source)
+    links.go_to(source)
     on.close()
   }
 
@@ -23,10 +24,10 @@ pub view AlbumIndex(on.close) {
       </button>
     </header>
     <div class="row">
-      <button on.click={choose(game.todays_post())}>
+      <button on.click={choose(links.todays_post())}>
         <Icon name={icons.mail}/>"Today's post"<TodaysStars/>
       </button>
-      <button on.click={choose(game.lucky_dip())}><Icon name={icons.dices}/>"Lucky dip"</button>
+      <button on.click={choose(links.lucky_dip())}><Icon name={icons.dices}/>"Lucky dip"</button>
     </div>
     <ol class="pages">
       for number in 1..=album.letters.size {
@@ -37,14 +38,14 @@ pub view AlbumIndex(on.close) {
 }
 
 view TodaysStars() {
-  var today = game.todays_post()
+  var today = links.todays_post()
   live grade = collection.grade_of(@today)
 
   // The album may be left open past midnight.
   task follow_date {
     loop {
       await sleep(1s)
-      if game.todays_post() != @today { @today = game.todays_post() }
+      if links.todays_post() != @today { @today = links.todays_post() }
     }
   }
 

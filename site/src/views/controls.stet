@@ -2,6 +2,7 @@
 import icons { Icon }
 import ../advice
 import ../game
+import ../links
 import ../playback
 import ../rules/grid { Edge }
 import ../words
@@ -59,7 +60,7 @@ view Status() {
         {words.forecast(game.attempt.envelope(), dip)}
       } else if playback.showing is not none {
         "Soaking…"
-      } else if game.has_link_notice {
+      } else if links.has_notice {
         "That link doesn't lead to an envelope, so here is one from your album."
       } else {
         {words.progress(game.attempt)}

@@ -1,6 +1,7 @@
 // The slip that lands on the basin when an attempt is over.
 import icons { Icon }
 import ../game
+import ../links
 import ../rules/scores { Grade }
 
 pub view Verdict() {
@@ -40,11 +41,11 @@ view Delivered() {
       </p>
       <div class="onward">
         if game.source.next() is some(next) {
-          <button class="primary" autofocus on.click={game.go_to(next)}>
+          <button class="primary" autofocus on.click={links.go_to(next)}>
             "Next envelope"<Icon name={icons.arrow_right}/>
           </button>
         } else {
-          <button class="primary" autofocus on.click={game.go_to(game.lucky_dip())}>
+          <button class="primary" autofocus on.click={links.go_to(links.lucky_dip())}>
             "Lucky dip"<Icon name={icons.dices}/>
           </button>
         }

@@ -1,6 +1,5 @@
 // The game that's being played.
 import storage
-import extra/undo { History }
 import ./advice
 import ./bookmarks
 import ./collection
@@ -10,19 +9,16 @@ import ./playback
 import ./rules/attempt { Attempt }
 import ./rules/grid { Dip, Edge }
 import ./rules/hint { hint_for }
-import ./rules/source { Source }
+import ./rules/timeline { Timeline }
 import ./rules/win { Win }
 import ./sound
 import ./stage/plunge { Plunge }
 import ./wins
 
 pub var source = links.wanted
-pub var letter = @source.letter()
-pub var attempt = bookmarks.reopen(@source, @letter.puzzle)
-
-// The kept win, for as long as Redo leads to it.
-pub var waiting_win = win_to_retrace(@source, @attempt)
-pub var history = opening_history(@attempt, @waiting_win)
+pub live letter = @source.letter()
+pub var timeline = open()
+pub live attempt = @timeline.attempt
 
 // Whether the player has changed the attempt since it was opened, and if the browser kept that.
 pub type Changes = untouched | kept | refused
@@ -46,44 +42,42 @@ pub live would_mark = not @is_helped and not @source.is_lesson()
 
 // The attempt is always at the puzzle that's pictured, and Undo can always get back to its start.
 tested claim @attempt.puzzle == @letter.puzzle
-tested claim @history.can_undo() == (@attempt.dip_count() > 0)
+tested claim @timeline.can_undo() == (@attempt.dip_count() > 0)
 tested claim if @aim is some(aimed) { @attempt.allows(aimed) }
 
 // An answer is always about the position on show.
 tested claim if advice.answer is some(hint) { hint == hint_for(@attempt) }
 
 // Redo leads to the whole of a waiting win, and a game that has begun a helped one is helped.
-tested claim if @waiting_win is some(win) {
-  fully_redone(copy @history, copy @attempt) == win.attempt
+tested claim if @timeline.waiting_win is some(win) {
+  fully_redone(copy @timeline) == win.attempt
     and (@attempt.dip_count() == 0 or @has_had_help or not win.is_helped)
 }
 
-fn fully_redone(take steps: History<Attempt>, take position: Attempt) -> Attempt {
-  while steps.can_redo() { steps.redo(edit position) }
-  position
+fn fully_redone(take steps: Timeline) -> Attempt {
+  while steps.can_redo() { steps.redo() }
+  steps.attempt
 }
 
-fn win_to_retrace(opened: Source, start: Attempt) -> Win? {
-  if start.dip_count() == 0 { wins.shortest(opened, start.puzzle) } else { none }
+// An envelope comes back as it was left. If that's with no dips made, its kept win waits.
+fn open() -> Timeline {
+  left = bookmarks.reopen(@source, @letter.puzzle)
+  waiting = if left.dip_count() == 0 { wins.shortest(@source, @letter.puzzle) } else { none }
+  if waiting is some(win) { Timeline.retracing(win) } else { Timeline(left) }
 }
 
-// A win waits as if it had just been made and then reset.
-fn opening_history(start: Attempt, waiting: Win?) -> History<Attempt> {
-  win = waiting else return history_of(start)
-  var steps = history_of(win.attempt), position = copy win.attempt
-  while steps.can_undo() { steps.undo(edit position) }
-  steps
-}
+// This also runs as the page starts, when the envelope that's wanted is already open.
+task follow_address {
+  restart on links.wanted
 
-// Reset and the hints count on undoing every dip, so the history mustn't forget its oldest.
-fn history_of(attempt: Attempt) -> History<Attempt> {
-  var steps = History<Attempt>.new(max_steps: Size.largest()), earlier = Attempt(attempt.puzzle)
-  for made in attempt.trail.dips {
-    steps.record(earlier)
-    earlier.dip(made)
+  if links.wanted != @source {
+    @source = links.wanted
+    @timeline = open()
   }
 
-  steps
+  @changes = :untouched
+  take_up_mark()
+  cancel()
 }
 
 // This is only for a real change, since another tab may have played the same envelope further.
@@ -91,10 +85,10 @@ fn note_change() {
   read_mark()
   @has_had_help = @is_helped
   if @has_had_help {
-    set_mark(if @attempt.outcome() == :matched { :left_won } else { :helped })
+    set_mark(if @timeline.attempt.outcome() == :matched { :left_won } else { :helped })
   }
 
-  @changes = if bookmarks.keep(@source, @attempt) { :kept } else { :refused }
+  @changes = if bookmarks.keep(@source, @timeline.attempt) { :kept } else { :refused }
   move_on()
 }
 
@@ -112,26 +106,10 @@ fn take_up_mark() {
   @has_had_help = @is_marked and not is_fresh
 }
 
-task take_up_first_mark { take_up_mark() }
-
 // If another tab ends the mark, a dip that was shown under it mustn't be left to make for free.
 task drop_shown_aim {
   run while @is_aim_shown and @would_mark
 
-  cancel()
-}
-
-task follow_address {
-  restart on links.wanted
-
-  if links.wanted == @source { return }
-  @source = links.wanted
-  @letter = @source.letter()
-  @attempt = bookmarks.reopen(@source, @letter.puzzle)
-  @waiting_win = win_to_retrace(@source, @attempt)
-  @history = opening_history(@attempt, @waiting_win)
-  @changes = :untouched
-  take_up_mark()
   cancel()
 }
 
@@ -167,17 +145,15 @@ pub fn aim_deeper(edge: Edge) {
 pub fn dip() {
   aimed = @aim else return
   plunge = Plunge(@attempt.envelope(), aimed)
-  @history.record(@attempt)
-  @waiting_win = none
-  @attempt.dip(aimed)
+  @timeline.dip(aimed)
   note_change()
   playback.show(plunge)
-  sound.accompany(plunge, @attempt.outcome(), not playback.prefers_stillness())
-  if @attempt.outcome() == :matched {
-    win = Win(@attempt, @has_had_help)
+  sound.accompany(plunge, @timeline.attempt.outcome(), not playback.prefers_stillness())
+  if @timeline.attempt.outcome() == :matched {
+    win = Win(@timeline.attempt, @has_had_help)
 
     // If storage is nearly full, the score gets the room.
-    collection.record(@source, @attempt, @has_had_help)
+    collection.record(@source, @timeline.attempt, @has_had_help)
     wins.keep(@source, win)
   }
 }
@@ -201,31 +177,28 @@ fn show(dip: Dip) {
   @is_aim_shown = true
 }
 
-pub fn undo() {
-  if @history.undo(edit @attempt) { note_change() } else { cancel() }
-}
-
-pub fn redo() {
-  if not @history.redo(edit @attempt) { return cancel() }
-
-  // A helped win's dips are help too, or a reload and Redo would give that win three stars.
-  if @waiting_win is some(win) and win.is_helped { @has_had_help = true }
-  note_change()
-}
+pub fn undo() { take_back(1) }
 
 pub fn start_over() { take_back(@attempt.dip_count()) }
 
-// This undoes the dips one by one, so Redo can bring them back.
 fn take_back(count: Int) {
-  for _ in 0..count { @history.undo(edit @attempt) }
-  if count > 0 { note_change() } else { cancel() }
+  if not @timeline.can_undo() { return cancel() }
+  @timeline.undo(count)
+  note_change()
+}
+
+pub fn redo() {
+  if not @timeline.can_redo() { return cancel() }
+  @timeline.redo()
+
+  // A helped win's dips are help too, or a reload and Redo would give that win three stars.
+  if @timeline.waiting_win is some(win) and win.is_helped { @has_had_help = true }
+  note_change()
 }
 
 // This is for an envelope that has been won.
 pub fn try_unaided() {
-  @attempt = Attempt(@letter.puzzle)
-  @waiting_win = none
-  @history = history_of(@attempt)
+  @timeline = Timeline(Attempt(@letter.puzzle))
   @has_had_help = false
   set_mark(:unmarked)
   note_change()

@@ -13,13 +13,13 @@ pub view Controls() {
     <div class="buttons">
       <DipChooser/>
       <div class="group">
-        <button class="ghost" disabled={not game.history.can_undo()} on.click={game.undo()}>
+        <button class="ghost" disabled={not game.timeline.can_undo()} on.click={game.undo()}>
           <Icon name={icons.undo_2}/>"Undo"
         </button>
-        <button class="ghost" disabled={not game.history.can_redo()} on.click={game.redo()}>
+        <button class="ghost" disabled={not game.timeline.can_redo()} on.click={game.redo()}>
           <Icon name={icons.redo_2}/>"Redo"
         </button>
-        <button class="ghost" disabled={not game.history.can_undo()} on.click={game.start_over()}>
+        <button class="ghost" disabled={not game.timeline.can_undo()} on.click={game.start_over()}>
           <Icon name={icons.rotate_ccw}/>"Reset"
         </button>
         <HintButton/>
@@ -64,7 +64,7 @@ view Status() {
         "That link doesn't lead to an envelope, so here is one from your album."
       } else {
         {words.progress(game.attempt)}
-        if game.attempt.dip_count() == 0 and game.waiting_win is some(win) {
+        if game.attempt.dip_count() == 0 and game.timeline.waiting_win is some(win) {
           dips = win.attempt.dip_count().with_noun("dip", "dips")
           if win.is_helped and not game.is_helped {
             " Redo retraces your helped win in {dips}, and limits this one to two stars."

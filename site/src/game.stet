@@ -1,11 +1,11 @@
 // The game that's being played.
-import storage
 import ./advice
 import ./bookmarks
 import ./collection
 import ./links
 import ./marks
 import ./playback
+import ./rules/aid { Event, costs_star }
 import ./rules/attempt { Attempt }
 import ./rules/grid { Dip, Edge }
 import ./rules/hint { hint_for }
@@ -30,15 +30,17 @@ pub var aim: Dip? = none
 // Whether that's the dip that Show me chose.
 pub var is_aim_shown = false
 
-// Whether the envelope is marked as helped, which any tab can change.
-var is_marked = false
-live other_tabs = storage.watch(marks.key_prefix, on.outside_change: read_mark())
+// What Show me and Redo each mean for help. The status warns by the same events that they send.
+live show_me_event = if @source.is_lesson() { Event.lesson_shown } else { :dip_shown }
 
-// Whether this game has been played under the mark. No other tab can take that back.
-pub var has_had_help = false
+live redo_event = if @timeline.waiting_win?.is_helped == true {
+  Event.helped_redo
+} else {
+  :unaided_redo
+}
 
-pub live is_helped = @is_marked or @has_had_help
-pub live would_mark = not @is_helped and not @source.is_lesson()
+pub live show_me_costs_star = costs_star(@show_me_event, marks.aid)
+pub live redo_costs_star = costs_star(@redo_event, marks.aid)
 
 // The attempt is always at the puzzle that's pictured, and Undo can always get back to its start.
 tested claim @attempt.puzzle == @letter.puzzle
@@ -51,7 +53,7 @@ tested claim if advice.answer is some(hint) { hint == hint_for(@attempt) }
 // Redo leads to the whole of a waiting win, and a game that has begun a helped one is helped.
 tested claim if @timeline.waiting_win is some(win) {
   fully_redone(copy @timeline) == win.attempt
-    and (@attempt.dip_count() == 0 or @has_had_help or not win.is_helped)
+    and (@attempt.dip_count() == 0 or marks.aid == :game_helped or not win.is_helped)
 }
 
 fn fully_redone(take steps: Timeline) -> Attempt {
@@ -76,39 +78,13 @@ task follow_address {
   }
 
   @changes = :untouched
-  take_up_mark()
+  marks.follow(if @attempt.dip_count() == 0 { :opened_fresh } else { :opened_half_played })
   cancel()
-}
-
-// This is only for a real change, since another tab may have played the same envelope further.
-fn note_change() {
-  read_mark()
-  @has_had_help = @is_helped
-  if @has_had_help {
-    set_mark(if @timeline.attempt.outcome() == :matched { :left_won } else { :helped })
-  }
-
-  @changes = if bookmarks.keep(@source, @timeline.attempt) { :kept } else { :refused }
-  move_on()
-}
-
-fn read_mark() { @is_marked = marks.mark_of(@source) != :unmarked }
-
-fn set_mark(mark: marks.Mark) {
-  marks.keep(@source, mark)
-  read_mark()
-}
-
-// This is for an envelope that has just been opened.
-fn take_up_mark() {
-  is_fresh = @attempt.dip_count() == 0
-  if is_fresh and marks.mark_of(@source) == :left_won { set_mark(:unmarked) } else { read_mark() }
-  @has_had_help = @is_marked and not is_fresh
 }
 
 // If another tab ends the mark, a dip that was shown under it mustn't be left to make for free.
 task drop_shown_aim {
-  run while @is_aim_shown and @would_mark
+  run while @is_aim_shown and @show_me_costs_star
 
   cancel()
 }
@@ -142,18 +118,26 @@ pub fn aim_deeper(edge: Edge) {
   aim_at(Dip { edge, depth })
 }
 
+// This is only for a real change, since another tab may have played the same envelope further.
+fn commit_change() {
+  marks.follow(if @timeline.attempt.outcome() == :matched { :won } else { :changed })
+  @changes = if bookmarks.keep(@source, @timeline.attempt) { :kept } else { :refused }
+  move_on()
+}
+
 pub fn dip() {
   aimed = @aim else return
   plunge = Plunge(@attempt.envelope(), aimed)
   @timeline.dip(aimed)
-  note_change()
+  commit_change()
   playback.show(plunge)
   sound.accompany(plunge, @timeline.attempt.outcome(), not playback.prefers_stillness())
   if @timeline.attempt.outcome() == :matched {
-    win = Win(@timeline.attempt, @has_had_help)
+    is_helped = marks.aid == :game_helped
+    win = Win(@timeline.attempt, is_helped)
 
     // If storage is nearly full, the score gets the room.
-    collection.record(@source, @timeline.attempt, @has_had_help)
+    collection.record(@source, @timeline.attempt, is_helped)
     wins.keep(@source, win)
   }
 }
@@ -167,12 +151,12 @@ pub fn press_hint() {
 
 fn ask_for_hint() {
   move_on()
-  read_mark()
+  marks.follow(:mark_checked)
   if @attempt.outcome() != :matched { advice.ask(@attempt) }
 }
 
 fn show(dip: Dip) {
-  if not @source.is_lesson() { set_mark(:helped) }
+  marks.follow(@show_me_event)
   aim_at(dip)
   @is_aim_shown = true
 }
@@ -184,22 +168,19 @@ pub fn start_over() { take_back(@attempt.dip_count()) }
 fn take_back(count: Int) {
   if not @timeline.can_undo() { return cancel() }
   @timeline.undo(count)
-  note_change()
+  commit_change()
 }
 
 pub fn redo() {
   if not @timeline.can_redo() { return cancel() }
   @timeline.redo()
-
-  // A helped win's dips are help too, or a reload and Redo would give that win three stars.
-  if @timeline.waiting_win is some(win) and win.is_helped { @has_had_help = true }
-  note_change()
+  marks.follow(@redo_event)
+  commit_change()
 }
 
 // This is for an envelope that has been won.
 pub fn try_unaided() {
   @timeline = Timeline(Attempt(@letter.puzzle))
-  @has_had_help = false
-  set_mark(:unmarked)
-  note_change()
+  marks.follow(:tried_unaided)
+  commit_change()
 }

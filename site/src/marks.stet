@@ -1,14 +1,25 @@
-// Which envelopes the player has been helped with. The browser keeps that apart from the dips, so
-// that damage to those can't take it away.
+// The open envelope's help, as rules/aid.stet decides it. The browser keeps each envelope's mark
+// apart from its dips, so that damage to those can't take the mark away.
+import storage
+import ./links
+import ./rules/aid { Aid, Event, Mark, aid_after }
 import ./rules/source { Source }
 
-// An envelope that was left won is still helped, until it next opens fresh.
-pub type Mark = unmarked | helped | left_won
+const key_prefix = "helped/"
 
-pub const key_prefix = "helped/"
+pub var aid = Aid.unaided
 
-// Those that the browser wouldn't keep, which last for the visit.
+// The marks that the browser wouldn't keep, which last for the visit.
 var refused = Map<Source, Mark>()
+
+live other_tabs = storage.watch(key_prefix, on.outside_change: follow(:mark_checked))
+
+// The mark is read afresh each time, since this tab may not have heard of another's change.
+pub fn follow(event: Event) {
+  (next, to_save) = aid_after(event, @aid, mark_of(links.wanted))
+  @aid = next
+  if to_save is some(mark) { keep(links.wanted, mark) }
+}
 
 // Only whether a key is there counts. So undoing a win just removes one, which full storage allows.
 fn helped_key(source: Source) -> Text { "{key_prefix}{source.key()}" }
@@ -22,13 +33,13 @@ fn put(key: Str, is_wanted: Bool) -> Bool {
   has(key) == is_wanted or Storage.set(:local, key, if is_wanted { "yes" } else { none })
 }
 
-pub fn mark_of(source: Source) -> Mark {
+fn mark_of(source: Source) -> Mark {
   if @refused.get(source) is some(mark) { return mark }
   if not has(helped_key(source)) { return :unmarked }
-  if has(won_key(source)) { :left_won } else { :helped }
+  if has(won_key(source)) { :left_won } else { :marked }
 }
 
-pub fn keep(source: Source, mark: Mark) {
+fn keep(source: Source, mark: Mark) {
   if put(helped_key(source), mark != :unmarked) and put(won_key(source), mark == :left_won) {
     _ = @refused.swap_remove(source)
   } else {

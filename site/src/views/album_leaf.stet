@@ -1,6 +1,7 @@
 // The leaf of the album that lies open beside the basin.
 import ../collection
 import ../game
+import ../marks
 import ../playback
 import ../words
 import ./picture { Picture }
@@ -21,7 +22,7 @@ pub view AlbumLeaf() {
         role="img"
         aria-label={words.describe_picture(game.letter.puzzle.picture())}
       />
-      if game.is_helped { <p class="helped">"Helped"</p> }
+      if marks.aid != :unaided { <p class="helped">"Helped"</p> }
       <figcaption>"Make the envelope look like this."</figcaption>
     </figure>
     <Tally/>

@@ -54,7 +54,9 @@ view Status() {
         "Thinking…"
       } else if advice.answer is some(hint) {
         {words.standing(game.attempt, hint)}
-        if hint.finish is not none and game.would_mark { " Show me limits this win to two stars." }
+        if hint.finish is not none and game.show_me_costs_star {
+          " Show me limits this win to two stars."
+        }
       } else if game.aim is some(dip) {
         if game.is_aim_shown { "Try this: " }
         {words.forecast(game.attempt.envelope(), dip)}
@@ -66,7 +68,7 @@ view Status() {
         {words.progress(game.attempt)}
         if game.attempt.dip_count() == 0 and game.timeline.waiting_win is some(win) {
           dips = win.attempt.dip_count().with_noun("dip", "dips")
-          if win.is_helped and not game.is_helped {
+          if game.redo_costs_star {
             " Redo retraces your helped win in {dips}, and limits this one to two stars."
           } else {
             " Redo retraces your win in {dips}."

@@ -2,6 +2,7 @@
 import icons { Icon }
 import ../game
 import ../links
+import ../marks
 import ../rules/scores { Grade }
 
 pub view Verdict() {
@@ -26,7 +27,8 @@ view Slip(children: view()) {
 
 view Delivered() {
   (dips, par) = (game.attempt.dip_count(), game.attempt.puzzle.par())
-  grade = Grade(dips, par, game.has_had_help)
+  is_helped = marks.aid == :game_helped
+  grade = Grade(dips, par, is_helped)
 
   <Slip>
     <p class="postmark"><span>{grade.star_row()}</span><strong>{grade.label}</strong></p>
@@ -37,7 +39,7 @@ view Delivered() {
         } else {
           "You took {dips} dips. It can be done in {par}."
         }
-        if game.has_had_help { <small>"This win was helped."</small> }
+        if is_helped { <small>"This win was helped."</small> }
       </p>
       <div class="onward">
         if game.source.next() is some(next) {
@@ -49,7 +51,7 @@ view Delivered() {
             "Lucky dip"<Icon name={icons.dices}/>
           </button>
         }
-        if game.has_had_help {
+        if is_helped {
           <button on.click={game.try_unaided()}>"Try it unaided"</button>
         }
       </div>

@@ -1,4 +1,8 @@
 // The game's state in words, for the status line and for anyone who can't see the canvas.
+import ./advice
+import ./game
+import ./links
+import ./playback
 import ./rules/attempt { Attempt }
 import ./rules/envelope { Envelope }
 import ./rules/grid { Dip }
@@ -26,8 +30,41 @@ pub fn describe_envelope(envelope: Envelope) -> Text {
     + "{address.left + 1} to {address.right} of row {address.top + 1}.{stamps.join("")}"
 }
 
+// The whole status line. The first of these that applies hides the rest.
+pub fn status() -> Text {
+  if advice.is_thinking { return "Thinking…" }
+  if advice.answer is some(hint) { return standing(game.attempt, hint) + show_me_warning(hint) }
+  if game.aim is some(dip) {
+    lead = if game.is_aim_shown { "Try this: " } else { "" }
+    return lead + forecast(game.attempt.envelope(), dip)
+  }
+
+  if playback.showing is not none { return "Soaking…" }
+  if links.has_notice { return link_notice }
+  progress(game.attempt) + offer_to_retrace() + storage_notice()
+}
+
+const link_notice = "That link doesn't lead to an envelope, so here is one from your album."
+
+fn storage_notice() -> Text {
+  if game.changes == :refused { " This browser won't keep your dips." } else { "" }
+}
+
+fn show_me_warning(hint: Hint) -> Text {
+  if hint.finish is none or not game.show_me_costs_star { return "" }
+  " Show me limits this win to two stars."
+}
+
+fn offer_to_retrace() -> Text {
+  if game.attempt.dip_count() > 0 { return "" }
+  win = game.timeline.waiting_win else return ""
+  dips = win.attempt.dip_count().with_noun("dip", "dips")
+  if not game.redo_costs_star { return " Redo retraces your win in {dips}." }
+  " Redo retraces your helped win in {dips}, and limits this one to two stars."
+}
+
 // What a dip would do, for a player who hasn't made it yet.
-pub fn forecast(envelope: Envelope, dip: Dip) -> Text {
+fn forecast(envelope: Envelope, dip: Dip) -> Text {
   after = envelope.dipped(dip)
   water = envelope.sheet.submerged(dip)
   var moved = List<Str>(), caught = List<Str>(), softened = List<Str>()
@@ -58,7 +95,7 @@ fn address_warning(before: Envelope, after: Envelope) -> Text {
   if after.wettings > before.wettings { " The address will get wet." } else { "" }
 }
 
-pub fn progress(attempt: Attempt) -> Text {
+fn progress(attempt: Attempt) -> Text {
   if attempt.dip_count() == 0 { return "Pull a drop in from any edge, and let go to dip." }
   stamps = attempt.envelope().stamps
   in_place = stamps.count(stamp => attempt.puzzle.is_in_place(stamp))
@@ -69,7 +106,7 @@ pub fn progress(attempt: Attempt) -> Text {
   }
 }
 
-pub fn standing(attempt: Attempt, hint: Hint) -> Text {
+fn standing(attempt: Attempt, hint: Hint) -> Text {
   par = attempt.puzzle.par()
   way_back = "Undo {hint.undos.with_noun("dip", "dips")} to get back on par."
   if attempt.outcome() == :ruined { return "The ink has run. {way_back}" }

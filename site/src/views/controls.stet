@@ -2,8 +2,6 @@
 import icons { Icon }
 import ../advice
 import ../game
-import ../links
-import ../playback
 import ../rules/grid { Edge }
 import ../words
 
@@ -49,34 +47,7 @@ view Status() {
   live is_risky = game.aim is some(dip) and game.attempt.envelope().dipped(dip).has_run()
 
   <p id="status" role="status" class.risky={@is_risky}>
-    <span>
-      if advice.is_thinking {
-        "Thinking…"
-      } else if advice.answer is some(hint) {
-        {words.standing(game.attempt, hint)}
-        if hint.finish is not none and game.show_me_costs_star {
-          " Show me limits this win to two stars."
-        }
-      } else if game.aim is some(dip) {
-        if game.is_aim_shown { "Try this: " }
-        {words.forecast(game.attempt.envelope(), dip)}
-      } else if playback.showing is not none {
-        "Soaking…"
-      } else if links.has_notice {
-        "That link doesn't lead to an envelope, so here is one from your album."
-      } else {
-        {words.progress(game.attempt)}
-        if game.attempt.dip_count() == 0 and game.timeline.waiting_win is some(win) {
-          dips = win.attempt.dip_count().with_noun("dip", "dips")
-          if game.redo_costs_star {
-            " Redo retraces your helped win in {dips}, and limits this one to two stars."
-          } else {
-            " Redo retraces your win in {dips}."
-          }
-        }
-        if game.changes == :refused { " This browser won't keep your dips." }
-      }
-    </span>
+    <span>{words.status()}</span>
   </p>
 }
 

@@ -12,6 +12,9 @@ pub live is_thinking = ask.running
 // Whether a worker has answered the latest call of `start_worker`.
 var has_worker = false
 
+// A worker only starts when it's given a job. This one does nothing, so its answer comes as soon as
+// there's a worker, and `ask` can time the start apart from the search.
+//
 // A worker's script comes over the network, and comes again after a canceled search has ended the
 // worker. No hint stops this, so a script that's too late for one hint is there for the next.
 action start_worker() {

@@ -27,7 +27,7 @@ pub fn record(source: Source, attempt: Attempt, is_helped: Bool) {
   }
 }
 
-pub fn fewest_dips(source: Source) -> Best {
+pub fn best_on(source: Source) -> Best {
   match source {
     :album(number) => Best(number, @album_scores.value, @helped_album_scores.value)
     :post(seed) => Best(seed, @post_scores.value, @helped_post_scores.value)
@@ -36,7 +36,7 @@ pub fn fewest_dips(source: Source) -> Best {
 
 // For a post that has been won, this has to search for the par.
 pub fn grade_of(source: Source) -> Grade? {
-  best = fewest_dips(source)
+  best = best_on(source)
   if best.is_won() { best.grade(source.letter().puzzle.par()) } else { none }
 }
 

@@ -64,7 +64,7 @@ fn fully_redone(take steps: Timeline) -> Attempt {
 // An envelope comes back as it was left. If that's with no dips made, its kept win waits.
 fn open() -> Timeline {
   left = bookmarks.reopen(@source, @letter.puzzle)
-  waiting = if left.dip_count() == 0 { wins.shortest(@source, @letter.puzzle) } else { none }
+  waiting = if left.dip_count() == 0 { wins.kept(@source, @letter.puzzle) } else { none }
   if waiting is some(win) { Timeline.retracing(win) } else { Timeline(left) }
 }
 

@@ -25,7 +25,7 @@ pub fn press(event: KeyEvent) {
   chosen = @listener.press(event, commands) else return
 
   // The keys have taken over, so letting go of the pointer mustn't dip whatever they aim.
-  pointer.forget_pull()
+  pointer.ignore_rest_of_pull()
   match chosen {
     :pull_from(edge) => pull_from(edge)
     :cancel => game.cancel()

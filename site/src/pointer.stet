@@ -12,13 +12,14 @@ pub var pull: Pull? = none
 var fingers = Set<Int>()
 
 // Enter or Back can change the envelope during a pull, and letting go mustn't then dip it.
-task forget_stale_pull {
+task ignore_stale_pull {
   restart on game.attempt
 
-  forget_pull()
+  ignore_rest_of_pull()
 }
 
-pub fn forget_pull() { @pull = none }
+// Whatever is aimed stays aimed.
+pub fn ignore_rest_of_pull() { @pull = none }
 
 // A finger can only start a pull on an empty basin, so a pinch does nothing until it's all over.
 pub fn press(event: PointerEvent) {
@@ -26,7 +27,7 @@ pub fn press(event: PointerEvent) {
     // If the browser never reported a lift, that mustn't block every later touch.
     if is_first_on_screen(event) { @fingers = Set() }
     @fingers.add(event.id)
-    if @fingers.size > 1 { return end_pull() }
+    if @fingers.size > 1 { return cancel_pull_and_aim() }
   }
 
   if event.button != 0 or (@pull is not none and not is_pulling(event)) { return }
@@ -57,11 +58,11 @@ pub fn release(event: PointerEvent) {
 
 pub fn cancel(event: PointerEvent) {
   _ = @fingers.swap_remove(event.id)
-  end_pull()
+  cancel_pull_and_aim()
 }
 
-fn end_pull() {
-  forget_pull()
+fn cancel_pull_and_aim() {
+  ignore_rest_of_pull()
   game.cancel()
 }
 

@@ -1,12 +1,12 @@
-// The dips of each envelope's shortest win, which the browser keeps between visits.
+// The dips of each envelope's best win, which the browser keeps between visits.
 import ./rules/puzzle { Puzzle }
 import ./rules/source { Source }
-import ./rules/win { Win, read_win, shortest_of }
+import ./rules/win { Win, read_win, text_to_keep }
 
 // Each envelope has a key of its own, so that no tab ever rewrites another envelope's win.
 fn key_for(source: Source) -> Text { "wins/{source.key()}" }
 
-pub fn shortest(source: Source, puzzle: Puzzle) -> Win? {
+pub fn kept(source: Source, puzzle: Puzzle) -> Win? {
   read_win(puzzle, Storage.get(:local, key_for(source)))
 }
 
@@ -14,5 +14,5 @@ pub fn shortest(source: Source, puzzle: Puzzle) -> Win? {
 // browser refuses, the earlier win stays.
 pub fn keep(source: Source, win: Win) {
   key = key_for(source)
-  _ = Storage.set(:local, key, shortest_of(Storage.get(:local, key), win))
+  _ = Storage.set(:local, key, text_to_keep(Storage.get(:local, key), win))
 }

@@ -1,13 +1,13 @@
 import ./attempt { Attempt }
 import ./envelope { Envelope }
 import ./grid { Dip }
-import ./model { fewest_dips }
+import ./model { searched_par }
 import ./stamp { Stamp }
 
 test "no envelope of the album can be done in less than its par" {
   set_time_limit(120s)
   puzzle = letters[each(0..letters.size)].puzzle
-  expect fewest_dips(puzzle) == puzzle.par()
+  expect searched_par(puzzle) == puzzle.par()
 }
 
 test "every stamp of the album is the size that the catalog gives" {

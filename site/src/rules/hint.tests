@@ -30,7 +30,7 @@ test "of the 11 positions that a first dip leads to on envelope 11, 10 have no f
   expect finishes.size == 11 and finishes.count((_, has_finish) => not has_finish) == 10
 }
 
-// The ticket's words: the dips made and the finish add up to par.
+// A player is on par when the dips made and the shortest finish add up to par.
 fn is_on_par(attempt: Attempt, made: Int) -> Bool {
   par = attempt.puzzle.par()
   fewest_from(attempt.trail.envelopes[made], attempt.puzzle, par - made) is some(dips)

@@ -66,7 +66,8 @@ pub fn whole_rise(stamp: Stamp, stamps: [Stamp], bath: Bath) -> Int {
   min(lift, headroom(stamp, stamps, bath))
 }
 
-pub fn fewest_dips(puzzle: Puzzle) -> Int {
+// What the par should be, found by trying every dip.
+pub fn searched_par(puzzle: Puzzle) -> Int {
   fewest_from(puzzle.route.start(), puzzle, puzzle.route.dips.size)
     else panic("no route is as short as the collector's")
 }

@@ -1,18 +1,18 @@
 import codec
 import sha256
 import ./examples { envelope_of }
-import ./model { fewest_dips }
+import ./model { searched_par }
 
 test "the post brings a puzzle that can't be done in less than its par" {
   puzzle = deliver(each(0, 1, 2, -5, 20270108, Int.max_value()))
   expect puzzle.par() >= 3
-  expect fewest_dips(puzzle) == puzzle.par()
+  expect searched_par(puzzle) == puzzle.par()
 }
 
 test "any seed brings a puzzle, whose par a plain search agrees with" (seed: Int) {
   set_time_limit(120s)
   puzzle = deliver(seed)
-  expect fewest_dips(puzzle) == puzzle.par()
+  expect searched_par(puzzle) == puzzle.par()
 }
 
 test "the seed decides the puzzle" { expect deliver(7) == deliver(7) and deliver(7) != deliver(8) }

@@ -1,4 +1,4 @@
-// What's kept of an envelope's shortest win. Like a bookmark, its dips are made again on each
+// What's kept of an envelope's best win. Like a bookmark, its dips are made again on each
 // return, so no saved text can give a win that the rules wouldn't.
 import json { Json }
 import ./attempt { Attempt }
@@ -46,8 +46,11 @@ proof fn reads_back(win: Win) { claim read_win(win.attempt.puzzle, text_of(win))
 fn Win.rank(self) -> (Int, Bool) { (@attempt.dip_count(), @is_helped) }
 
 // The text to keep after a new win, given what was kept before it.
-pub fn shortest_of(kept: Text?, latest: Win) -> Text? {
+pub fn text_to_keep(kept: Text?, latest: Win) -> Text? {
   spec was = read_win(latest.attempt.puzzle, kept)
+
+  // This is the whole rule: the earlier win stays if it's shorter, or if it's as short and only the
+  // new one was helped. Otherwise the new one is kept.
   claim if read_win(latest.attempt.puzzle, result) returns now {
     if was is some(earlier)
         and (earlier.attempt.dip_count() < latest.attempt.dip_count()
@@ -60,14 +63,15 @@ pub fn shortest_of(kept: Text?, latest: Win) -> Text? {
     }
   }
 
-  // A kept win is never lost, or replaced by a longer one.
+  // The next two follow from that rule. They say what it must never do, so that they still protect
+  // the player if it's changed. First, a kept win is never lost, or replaced by a longer one.
   claim if read_win(latest.attempt.puzzle, result) returns now {
     if was is some(earlier) {
       now is some(later) and later.attempt.dip_count() <= earlier.attempt.dip_count()
     }
   }
 
-  // An unaided win only ever gives way to a helped one that's shorter.
+  // Second, an unaided win only ever gives way to a helped one that's shorter.
   claim if read_win(latest.attempt.puzzle, result) returns now {
     if was is some(earlier) and now is some(later) and later.is_helped {
       earlier.is_helped or later.attempt.dip_count() < earlier.attempt.dip_count()

@@ -10,14 +10,14 @@ fn won(puzzle: Puzzle, dips: Str, is_helped: Bool = false) -> Win {
 // What's kept after these wins, in turn.
 fn kept_after(wins: [Win]) -> Win? {
   var text: Text? = none
-  for win in wins { text = shortest_of(text, win) }
+  for win in wins { text = text_to_keep(text, win) }
   read_win(wins[0].attempt.puzzle, text)
 }
 
 test "the text that's kept is the dips, and whether they were helped" {
   win = won(album.letters[1].puzzle, par_on_2, is_helped: true)
   text = `{"dips":[{"edge":"left","depth":1},{"edge":"bottom","depth":3}],"is_helped":true}`
-  expect shortest_of(none, win) == text and read_win(win.attempt.puzzle, text) == win
+  expect text_to_keep(none, win) == text and read_win(win.attempt.puzzle, text) == win
 }
 
 test "the shorter win is kept, whichever came first and whichever was helped" {
@@ -42,7 +42,7 @@ test "among equals an unaided win is kept over a helped one, whichever came firs
 fn expect_to_count_as_none(text: Text) {
   expect read_win(long_voyage(), text) is none
   next = won(long_voyage(), five_on_11)
-  expect read_win(long_voyage(), shortest_of(text, next)) == next
+  expect read_win(long_voyage(), text_to_keep(text, next)) == next
 }
 
 test "damaged text counts as no win, and gives way to one of any length" {

@@ -31,7 +31,7 @@ pub view AlbumLeaf() {
 }
 
 view BestStars() {
-  live best = collection.fewest_dips(game.source).grade(game.letter.puzzle.par())
+  live best = collection.best_on(game.source).grade(game.letter.puzzle.par())
   var shown = @best
 
   // A win is saved at once, but its stars mustn't give it away while the dip is being shown.
